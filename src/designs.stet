@@ -1,13 +1,21 @@
 // The routes that keep the list of designs.
+import error
 import markup
-import server/http { Anyone, Request, Response }
+import server/http { Anyone, NoLimit, Request, Response }
+import server/rules
 import server/verbs { Verbs }
+import ./form { Fields }
 import ./layout
 import ./state { database }
 
 const designs_per_page = 100
+const max_designs = 100_000
 
-pub fn add_routes(edit router: http.Router<()>) { router.read("GET /", list) }
+pub fn add_routes(edit router: http.Router<()>) {
+  router.read("GET /", list)
+  router.read("GET /designs/new", new_form)
+  router.write("POST /designs", create)
+}
 
 data Cursor is http.Query { from: Text = "" }
 
@@ -27,5 +35,25 @@ fn list(_: Anyone, request: Request, cursor: Cursor) -> Response {
   }
 
   if found.next is some(next) { body.add("<p><a href='/?from={next}'>Older designs</a></p>") }
-  layout.respond(200, "Designs", body)
+  layout.respond(200, "Designs", "<p><a href='/designs/new'>New design</a></p>{body}")
+}
+
+fn new_form(_: Anyone) -> Response {
+  layout.respond(200, "New design", Fields.blank().html("/designs"))
+}
+
+fn create(_: Anyone<NoLimit>, request: Request, fields: Fields) -> Response {
+  design = fields.design() catch refusal {
+    return layout.respond(400, "New design", fields.html("/designs", refusal))
+  }
+
+  database.write(request, rules.no_caller(), (state, tx) => {
+    if state.designs.size() >= max_designs {
+      fail error.conflict("There's no room for another design. Delete one first.")
+    }
+
+    id = tx.new_id()
+    state.designs.insert(id, design)
+    http.redirect("/designs/{id}")
+  })
 }

@@ -1,10 +1,11 @@
 // The stored data. Each change is synced to disk before its response is sent.
 import server/saved_state { Tx }
 import server/store
+import ./filter { Filter }
 
 pub type Name = Text where 1 <= it.char_count() <= 100
 
-pub data Design { name: Name }
+pub data Design { name: Name, filter: Filter }
 
 pub type State { pub designs: store.Table<Text, Design> = store.Table() }  // by id
 pub State is store.Tables

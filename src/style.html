@@ -3,4 +3,11 @@
   header { border-bottom: 1px solid #d5dae1; padding-bottom: .5rem; }
   a { color: #1a5fb4; }
   h1 { overflow-wrap: anywhere; }
+  .row { display: flex; flex-wrap: wrap; gap: 0 1rem; }
+  .row > * { flex: 1 1 16rem; }
+  label { display: block; margin: .5rem 0; }
+  input, textarea { display: block; box-sizing: border-box; width: 100%; padding: .35rem; font: 14px ui-monospace, monospace; }
+  button { font: inherit; padding: .35rem 1rem; }
+  .notice { padding: .6rem .9rem; border-left: 4px solid #b7791f; background: #fdf6e3; overflow-wrap: anywhere; }
+  .notice.bad { border-color: #c01c28; background: #fdeeee; }
 </style>

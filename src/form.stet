@@ -1,0 +1,80 @@
+// The form in which a design is entered.
+import markup
+import server/http
+import ./filter { Decibels, Filter, Gain, Headroom, Poles, Zeros }
+import ./fixed { WordLength }
+import ./roots { Root }
+import ./state { Design, Name }
+
+// Every field is text, so that a refused form can be shown again as it was typed.
+pub data Fields is http.Form {
+  name: Text = "",
+  poles: Text = "",
+  zeros: Text = "",
+  word_length: Text = "",
+  headroom: Text = "",
+  gain: Text = "",
+}
+
+pub data Refusal { message: Text }
+
+pub fn Fields.blank() -> Fields { Fields { word_length: "16", headroom: "6" } }
+
+pub fn Fields.design(self) -> Design {
+  name = Name.of(@name.trim()) else fail Refusal { message: "The name needs 1 to 100 characters." }
+  zeros = read_roots("Zeros", @zeros)
+  poles = Poles.of(read_roots("Poles", @poles))
+    else fail Refusal { message: "Every pole has to be inside the unit circle." }
+
+  if poles.is_empty() and zeros.is_empty() {
+    fail Refusal { message: "A design needs at least one pole or zero." }
+  }
+
+  word_length = read_word_length(@word_length.trim())
+    else fail Refusal { message: "The word length has to be 2 to 32 bits." }
+
+  headroom = read_headroom(@headroom.trim())
+    else fail Refusal { message: "The headroom has to be 0 to 1000 dB, with up to three decimals." }
+
+  gain = read_gain(@gain.trim())
+  if gain is none and not @gain.is_blank() {
+    fail Refusal { message: "The gain has to be blank, or a number within ±1000000 that isn't 0." }
+  }
+
+  Design { name, filter: Filter { poles, zeros, word_length, headroom, gain } }
+}
+
+fn read_roots(label: Str, text: Str) -> Zeros {
+  roots.parse(text) catch problem { fail Refusal { message: "{label}: {problem.message()}" } }
+}
+
+fn read_word_length(text: Str) -> WordLength? { WordLength.of(try text.to_int()) }
+fn read_headroom(text: Str) -> Headroom? { Headroom.of(try Decibels.read(text)) }
+fn read_gain(text: Str) -> Gain? { Gain.of(try text.to_float()) }
+
+pub fn Fields.html(self, action: Href, refusal: Refusal? = none) -> Html {
+  notice: Html = if refusal is some(why) {
+    "<p class='notice bad' role='alert'>{why.message}</p>"
+  } else {
+    ""
+  }
+
+  """
+    {notice}
+    <form method="post" action="{action}" class="design">
+    <label>Name <input name="name" value="{@name}" required></label>
+    <p>Put each root on a line, or separate them with commas. Write a conjugate pair as
+    <code>0.9±0.3j</code> or <code>0.9+-0.3j</code>, or list both of its roots.</p>
+    <div class="row">
+    <label>Poles <textarea name="poles" rows="10">{@poles}</textarea></label>
+    <label>Zeros <textarea name="zeros" rows="10">{@zeros}</textarea></label>
+    </div>
+    <div class="row">
+    <label>Word length, in bits <input name="word_length" value="{@word_length}" required></label>
+    <label>Headroom, in dB <input name="headroom" value="{@headroom}" required></label>
+    <label>Gain (blank for a peak of 0 dB) <input name="gain" value="{@gain}"></label>
+    </div>
+    <button>Save</button>
+    </form>
+    """
+}
