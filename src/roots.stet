@@ -27,7 +27,15 @@ pub fn Root.points(self) -> List<Point> {
   }
 }
 
-pub fn Root.radius(self) -> F64 { @points()[0].radius() }
+// The root itself, or the one of its conjugates that's above the real axis.
+pub fn Root.upper(self) -> Point {
+  match self {
+    :real(re) => Point { re, im: 0.0 }
+    :conjugates(re, im) => Point { re, im: im.abs() }
+  }
+}
+
+pub fn Root.radius(self) -> F64 { @upper().radius() }
 
 pub fn Point.radius(self) -> F64 { (@re * @re + @im * @im).sqrt() }
 

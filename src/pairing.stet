@@ -1,0 +1,180 @@
+// Divides a filter's roots among second-order sections.
+import json { Json }
+import ./roots { Root }
+
+// Each list is a *pair*: a conjugate pair, or up to two real roots.
+pub data Section is Json { poles: List<Root>, zeros: List<Root> }
+
+spec fn is_pair(pair: [Root]) -> Bool {
+  pair.size <= 1 or (pair.size == 2 and pair[0] is :real(_) and pair[1] is :real(_))
+}
+
+// Gives each zero pair the nearest pole pair. Where two want the same one, the nearer gets it.
+pub fn sections(poles: [Root], zeros: [Root]) -> List<Section> {
+  // Every root is in the sections exactly as often as it's in the design.
+  claim every root: Root {
+    result.sum(section => section.poles.count_of(root)) == poles.count_of(root)
+  }
+
+  claim every root: Root {
+    result.sum(section => section.zeros.count_of(root)) == zeros.count_of(root)
+  }
+
+  claim every section in result { is_pair(section.poles) and is_pair(section.zeros) }
+
+  // If another section's poles are nearer to a zero pair, their own zeros are at least as near.
+  claim every own in result {
+    every other in result {
+      gap(own.poles, own.zeros) <= gap(other.poles, own.zeros)
+        or gap(other.poles, other.zeros) <= gap(other.poles, own.zeros)
+    }
+  }
+
+  var pole_pairs = in_pairs(poles), zero_pairs = in_pairs(zeros)
+  count = max(pole_pairs.size, zero_pairs.size)
+  pad(edit pole_pairs, count)
+  pad(edit zero_pairs, count)
+  line_up(edit pole_pairs, edit zero_pairs)
+  joined(pole_pairs, zero_pairs)
+}
+
+spec fn times_in(pairs: [List<Root>], root: Root) -> Int { pairs.sum(pair => pair.count_of(root)) }
+
+fn pad(edit pairs: List<List<Root>>, count: Size) {
+  claim every root: Root { times_in(pairs, root) == times_in(old pairs, root) }
+  claim every pair in pairs { pair.is_empty() or (old pairs).has(pair) }
+
+  while pairs.size < count {
+    invariant every root: Root { times_in(pairs, root) == times_in(old pairs, root) }
+
+    pairs.push([])
+  }
+}
+
+fn joined(poles: [List<Root>], zeros: [List<Root>]) -> List<Section> {
+  require poles.size == zeros.size
+
+  claim every root: Root {
+    result.sum(section => section.poles.count_of(root)) == times_in(poles, root)
+  }
+
+  claim every root: Root {
+    result.sum(section => section.zeros.count_of(root)) == times_in(zeros, root)
+  }
+
+  claim every section in result { poles.has(section.poles) and zeros.has(section.zeros) }
+
+  List.filled_by(poles.size, i => Section { poles: poles[i], zeros: zeros[i] })
+}
+
+// Pairs the real roots with their neighbors along the real axis, from the left.
+fn in_pairs(all: [Root]) -> List<List<Root>> {
+  claim every root: Root { times_in(result, root) == all.count_of(root) }
+
+  claim every pair in result { is_pair(pair) }
+
+  sorted = all.sorted_by(root => root.upper().re)
+  var pairs = List<List<Root>>(), reals = List<Root>()
+  for at, next in sorted {
+    invariant every root: Root {
+      times_in(pairs, root) + reals.count_of(root) == sorted[..at].count_of(root)
+    }
+
+    invariant reals.size == 0 or (reals.size == 1 and reals[0] is :real(_))
+    invariant every pair in pairs { is_pair(pair) }
+
+    if next is :conjugates(_, _) {
+      pairs.push([next])
+    } else if reals.pop() is some(neighbor) {
+      pairs.push([neighbor, next])
+    } else {
+      reals.push(next)
+    }
+  }
+
+  if not reals.is_empty() { pairs.push(reals) }
+  pairs
+}
+
+// Reorders both lists, so that each position has the closest couple of those that are left.
+fn line_up(edit poles: List<List<Root>>, edit zeros: List<List<Root>>) {
+  require poles.size == zeros.size
+
+  claim is_permutation(poles, old poles) and is_permutation(zeros, old zeros)
+  claim poles.size == (old poles).size and zeros.size == (old zeros).size
+  claim every at in 0..poles.size { is_closest(poles, zeros, at, at, at) }
+
+  for at in 0..poles.size {
+    invariant poles.size == (old poles).size and zeros.size == (old zeros).size
+    invariant is_permutation(poles, old poles) and is_permutation(zeros, old zeros)
+    invariant every done in 0..at { is_closest(poles, zeros, done, done, done) }
+
+    (pole, zero) = closest(poles, zeros, at)
+    poles.swap(at, pole)
+    zeros.swap(at, zero)
+  }
+}
+
+// Whether no couple from position `from` on is closer than this one.
+spec fn is_closest(
+  poles: [List<Root>],
+  zeros: [List<Root>],
+  from: Int,
+  pole: Int,
+  zero: Int,
+) -> Bool {
+  0 <= from <= pole < poles.size and from <= zero < zeros.size and every p in from..poles.size {
+    every z in from..zeros.size { gap(poles[pole], zeros[zero]) <= gap(poles[p], zeros[z]) }
+  }
+}
+
+fn closest(poles: [List<Root>], zeros: [List<Root>], from: Size) -> (Size, Size) {
+  require from < poles.size, from < zeros.size
+
+  claim is_closest(poles, zeros, from, result.0, result.1)
+
+  var pole = from, zero = from
+  for p in from..poles.size {
+    invariant is_closest_so_far(poles, zeros, from, p, from, pole, zero)
+
+    for z in from..zeros.size {
+      invariant is_closest_so_far(poles, zeros, from, p, z, pole, zero)
+
+      if gap(poles[p], zeros[z]) < gap(poles[pole], zeros[zero]) {
+        pole = p
+        zero = z
+      }
+    }
+  }
+
+  (pole, zero)
+}
+
+spec fn is_closest_so_far(
+  poles: [List<Root>],
+  zeros: [List<Root>],
+  from: Int,
+  row: Int,
+  column: Int,
+  pole: Int,
+  zero: Int,
+) -> Bool {
+  0 <= from <= pole < poles.size and from <= zero < zeros.size and every p in from..poles.size {
+    every z in from..zeros.size {
+      if p < row or (p == row and z < column) {
+        gap(poles[pole], zeros[zero]) <= gap(poles[p], zeros[z])
+      }
+    }
+  }
+}
+
+// The distance between two pairs' nearest roots, as an integer that's ordered in the same way. It's
+// infinite for an empty pair, so a zero only goes without a pole when none is left.
+fn gap(poles: [Root], zeros: [Root]) -> u64 {
+  var nearest = F64.infinity()
+  for pole in poles {
+    for zero in zeros { nearest = min(nearest, pole.upper().distance(zero.upper())) }
+  }
+
+  nearest.ordered_bits()
+}
