@@ -1,0 +1,70 @@
+// One stage of the cascade, with its coefficients before and after rounding:
+//
+//     y[n] = b0 x[n] + b1 x[n-1] + b2 x[n-2] - a1 y[n-1] - a2 y[n-2]
+import json { Json }
+import ./fixed { WordLength }
+import ./pairing { Section }
+import ./roots { Root }
+
+pub data Coefficient is Json { ideal: F64, word: Int }
+
+pub data Biquad is Json {
+  section: Section,
+  bits: WordLength,
+  b0: Coefficient,
+  b1: Coefficient,
+  b2: Coefficient,
+  a1: Coefficient,
+  a2: Coefficient,
+}
+
+pub fn Biquad.new(take section: Section, gain: F64, bits: WordLength) -> Biquad {
+  claim [result.b0, result.b1, result.b2, result.a1, result.a2].all(coefficient => {
+    coefficient.word == fixed.round(coefficient.ideal, bits)
+  })
+
+  (b1, b2) = expand(section.zeros)
+  (a1, a2) = expand(section.poles)
+  Biquad {
+    section,
+    bits,
+    b0: rounded(gain, bits),
+    b1: rounded(gain * b1, bits),
+    b2: rounded(gain * b2, bits),
+    a1: rounded(a1, bits),
+    a2: rounded(a2, bits),
+  }
+}
+
+fn rounded(ideal: F64, bits: WordLength) -> Coefficient {
+  Coefficient { ideal, word: fixed.round(ideal, bits) }
+}
+
+// Returns c1 and c2 such that 1 + c1/z + c2/z² has these roots.
+fn expand(pair: [Root]) -> (F64, F64) {
+  match pair {
+    [] => (0.0, 0.0)
+    [:real(x)] => (-x, 0.0)
+    [:real(x), :real(y)] => (-(x + y), x * y)
+    [:conjugates(re, im)] => (-2.0 * re, re * re + im * im)
+    else => panic("a section has at most two poles and two zeros")
+  }
+}
+
+pub fn Biquad.coefficients(self) -> List<(Text, Coefficient)> {
+  [("b0", @b0), ("b1", @b1), ("b2", @b2), ("a1", @a1), ("a2", @a2)]
+}
+
+pub fn Biquad.saturated(self) -> List<Text> {
+  @coefficients().filter(((_, it)) => fixed.saturates(it.ideal, @bits)).map(((name, _)) => name)
+}
+
+// Whether both rounded poles are inside the unit circle. This is the stability triangle, which is
+// exact on words, where a radius that's computed from them might not be.
+pub fn Biquad.is_stable(self) -> Bool {
+  one = fixed.one(@bits)
+  @a2.word < one and @a1.word.abs() < one + @a2.word
+}
+
+// Whether the numerator has rounded to nothing, so that no signal gets through.
+pub fn Biquad.is_silent(self) -> Bool { @b0.word == 0 and @b1.word == 0 and @b2.word == 0 }
