@@ -1,0 +1,77 @@
+// Where rounding puts a stage's poles, and how sensitive their radii are to its coefficients.
+import extra/dual { Dual, Elementary }
+import ./biquad { Biquad }
+import ./fixed
+import ./roots { Point }
+
+// The derivatives of a radius, at the rounded coefficients.
+pub data Slopes { by_a1: F64, by_a2: F64 }
+
+pub data Pole {
+  ideal: Point,
+  rounded: Point,
+  slopes: Slopes?,  // A double pole has none, since they're unbounded there.
+  drift: F64,  // About how far the radius can move when each coefficient is off by half a step.
+}
+
+// The drift as a share of the ideal pole's distance from the unit circle. It's highest where more
+// bits are needed most.
+pub fn Pole.margin_at_risk(self) -> F64 { @drift / (1.0 - @ideal.radius()) }
+
+// Returns the stage's poles, with the one that's further right or higher first.
+pub fn poles_of(stage: Biquad) -> List<Pole> {
+  ideal = stage.section.poles.flat_map(root => root.points()).sorted_by(it => (-it.re, -it.im))
+  half_step = fixed.value_of(1, stage.bits) / 2.0
+  found = rounded_poles(stage, ideal.size)
+  List.filled_by(ideal.size, i => {
+    (rounded, slopes) = found[i]
+    drift = match slopes {
+      some(slope) => (slope.by_a1.abs() + slope.by_a2.abs()) * half_step
+      // A double pole splits by a square root.
+      none => ((1.0 + rounded.radius()) * half_step).sqrt()
+    }
+
+    Pole { ideal: ideal[i], rounded, slopes, drift }
+  })
+}
+
+// Solves z² + a1 z + a2 = 0, or z + a1 = 0 for a stage with one pole.
+fn rounded_poles(stage: Biquad, count: Size) -> List<(Point, Slopes?)> {
+  if count == 0 { return [] }
+  [a1, a2] = Dual.variables([
+    fixed.value_of(stage.a1.word, stage.bits),
+    fixed.value_of(stage.a2.word, stage.bits),
+  ])
+
+  if count == 1 { return [real_pole(-a1)] }
+  var discriminant = a1 * a1 - 4.0 * a2
+  discriminant.v = exact_discriminant(stage)
+  if discriminant.v == 0.0 {
+    return List.filled(2, (Point { re: -a1.v / 2.0, im: 0.0 }, none))
+  }
+
+  if discriminant.v > 0.0 {
+    return [
+      real_pole(0.5 * (discriminant.sqrt() - a1)),
+      real_pole(-0.5 * (discriminant.sqrt() + a1)),
+    ]
+  }
+
+  re = -a1.v / 2.0
+  im = (-discriminant.v).sqrt() / 2.0
+  slopes = slopes_of(a2.sqrt())
+  [(Point { re, im }, slopes), (Point { re, im: -im }, slopes)]
+}
+
+// With long words and close poles, floats would lose the whole of this difference.
+fn exact_discriminant(stage: Biquad) -> F64 {
+  one = i128(fixed.one(stage.bits))
+  a1 = i128(stage.a1.word)
+  F64(a1 * a1 - 4 * i128(stage.a2.word) * one) / F64(one * one)
+}
+
+fn real_pole(at: Dual<F64, 2>) -> (Point, Slopes?) {
+  (Point { re: at.v, im: 0.0 }, slopes_of(at.abs()))
+}
+
+fn slopes_of(radius: Dual<F64, 2>) -> Slopes { Slopes { by_a1: radius.d[0], by_a2: radius.d[1] } }
