@@ -1,0 +1,148 @@
+// Magnitude responses and their peaks. A frequency is a share of the sample rate, from 0 to 0.5.
+//
+// An even grid would step over a sharp resonance, so peaks are sampled at even steps of the phase
+// of the stages' denominators, which turns fastest where the poles are close. By Bernstein's
+// inequality for rational functions (Borwein and Erdélyi), a magnitude is at least cos(d) of its
+// peak wherever that phase is within d of the peak's. This holds for the product of any of the
+// stages.
+import math { pi }
+import ./biquad { Biquad }
+import ./fixed
+import ./pairing { Section }
+import ./roots { Root }
+
+// With this step, some sample is within cos(pi / 256) of each peak, which is 0.00066 dB.
+const peak_step = pi / 128.0
+const sampling_error_db = 0.0007
+
+// c0 + c1/z + c2/z², held as c0 + c1 + c2, c0 - c1 + c2 and c0 - c2. This form stays accurate
+// beside a root that's close to 1 or -1, where the terms of the usual one cancel.
+data Quadratic { at_dc: F64, at_nyquist: F64, skew: F64 }
+
+// Its value on the unit circle, times z.
+fn Quadratic.at(self, frequency: F64) -> (F64, F64) {
+  sine = (pi * frequency).sin()
+  cosine = (pi * (0.5 - frequency)).sin()
+  (@at_dc * cosine * cosine - @at_nyquist * sine * sine, 2.0 * @skew * sine * cosine)
+}
+
+fn Quadratic.level(self, frequency: F64) -> F64 {
+  (re, im) = @at(frequency)
+  20.0 * re.hypot(im).log10()
+}
+
+// If both roots are inside the unit circle, this rises steadily from 0 to pi.
+fn Quadratic.phase(self, frequency: F64) -> F64 {
+  (re, im) = @at(frequency)
+  im.atan2(re)
+}
+
+fn with_roots(pair: [Root]) -> Quadratic {
+  var at_dc = 1.0, at_nyquist = 1.0, product = 1.0
+  for root in pair {
+    match root {
+      :real(x) => {
+        at_dc *= 1.0 - x
+        at_nyquist *= 1.0 + x
+        product *= x
+      }
+      :conjugates(re, im) => {
+        at_dc *= (1.0 - re) * (1.0 - re) + im * im
+        at_nyquist *= (1.0 + re) * (1.0 + re) + im * im
+        product *= re * re + im * im
+      }
+    }
+  }
+
+  is_second_order = pair.sum(root => root.count()) == 2
+  Quadratic { at_dc, at_nyquist, skew: if is_second_order { 1.0 - product } else { 1.0 } }
+}
+
+fn with_words(c0: Int, c1: Int, c2: Int) -> Quadratic {
+  Quadratic { at_dc: F64(c0 + c1 + c2), at_nyquist: F64(c0 - c1 + c2), skew: F64(c0 - c2) }
+}
+
+// The transfer function of one stable stage.
+pub type Transfer { numerator: Quadratic, denominator: Quadratic, gain_db: F64 }
+
+pub fn ideal(section: Section, gain_db: F64) -> Transfer {
+  require section.poles.all(pole => pole.radius() < 1.0)
+
+  Transfer { numerator: with_roots(section.zeros), denominator: with_roots(section.poles), gain_db }
+}
+
+pub fn rounded(stage: Biquad) -> Transfer {
+  require stage.is_stable()
+
+  Transfer {
+    numerator: with_words(stage.b0.word, stage.b1.word, stage.b2.word),
+    denominator: with_words(fixed.one(stage.bits), stage.a1.word, stage.a2.word),
+    gain_db: 0.0,
+  }
+}
+
+// The gain in dB, which is minus infinity at a zero.
+pub fn Transfer.level(self, frequency: F64) -> F64 {
+  @gain_db + @numerator.level(frequency) - @denominator.level(frequency)
+}
+
+// Returns rising frequencies from 0 to 0.5, between which the phase turns by at most `step`.
+pub fn frequencies(stages: [Transfer], step: F64) -> List<F64> {
+  var found: List<F64> = [0.0], phase = 0.0
+  var ahead: List<(F64, F64)> = [(0.5, total_phase(stages, 0.5))]
+  while ahead.last() is some((next, next_phase)) {
+    here = found[found.size - 1]
+    middle = (here + next) / 2.0
+
+    // An ideal pole can be so sharp that no float lies between. A rounded one can't.
+    if next_phase - phase > step and here < middle < next {
+      ahead.push((middle, total_phase(stages, middle)))
+    } else {
+      found.push(next)
+      phase = next_phase
+      _ = ahead.pop()
+    }
+  }
+
+  found
+}
+
+fn total_phase(stages: [Transfer], frequency: F64) -> F64 {
+  math.sum(stages.map(stage => stage.denominator.phase(frequency)))
+}
+
+// The whole cascade's peak gain in dB, to within 0.001.
+pub fn peak(stages: [Transfer]) -> F64 {
+  levels = frequencies(stages, peak_step).map(at => math.sum(stages.map(stage => stage.level(at))))
+  levels.max() else panic("there's always a frequency")
+}
+
+// Returns the peak gain of every set of the stages, where a set has a bit for each. A peak is in
+// thousandths of a dB. It's never under the true one, and less than 0.002 dB over it.
+pub fn peaks_of_sets(stages: [Transfer]) -> List<Int> {
+  var levels = List.filled(1 << stages.size, 0.0)
+  var peaks = List.filled(levels.size, -F64.infinity())
+  peaks[0] = 0.0
+  for frequency in frequencies(stages, peak_step) {
+    for index, stage in stages {
+      own = stage.level(frequency)
+      first = 1 << index
+      add_stage(own, levels[..first], edit levels[first..2 * first], edit peaks[first..2 * first])
+    }
+  }
+
+  peaks.map(sampled => {
+    ((sampled + sampling_error_db) * 1000.0).ceil().to_int() else panic("no stage is silent")
+  })
+}
+
+// Extends each set of the earlier stages by one whose level is `own`.
+fn add_stage(own: F64, earlier: [F64], edit levels: [F64], edit peaks: [F64]) {
+  require levels.size == earlier.size, peaks.size == earlier.size
+
+  for set, before in earlier {
+    level = before + own
+    levels[set] = level
+    peaks[set] = if level > peaks[set] { level } else { peaks[set] }
+  }
+}
