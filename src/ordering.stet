@@ -12,7 +12,7 @@ type StageSet = Int where 0 <= it < 1 << 16
 // `node_peaks[i]` is the peak at the output of `order[i]`, and `peak` is the highest of those.
 pub data Choice is Json { order: List<Stage>, node_peaks: List<Int>, peak: Int, fits: Bool }
 
-spec fn is_ordering(order: [Stage], count: Int) -> Bool {
+pub spec fn is_ordering(order: [Stage], count: Int) -> Bool {
   every stage: Stage {
     order.count_of(stage) == if stage < count { 1 } else { 0 }
   }

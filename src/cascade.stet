@@ -1,0 +1,133 @@
+// Turns a filter into rounded stages, in the order that they should run.
+import json { Json }
+import ./biquad { Biquad }
+import ./filter { Decibels, Filter }
+import ./fixed
+import ./ordering { Choice, Stage, StageCount }
+import ./pairing { Section }
+import ./response
+import ./roots { Root }
+
+pub data Cascade is Json {
+  stages: List<Biquad>,
+  stage_gain: F64,  // The size of each stage's share of the filter's gain.
+  choice: Choice?,  // There's none if rounding leaves a stage unstable or silent.
+}
+
+// The peak gain at the output of the stage that's at this position.
+pub fn Cascade.node_peak(self, position: Size) -> Decibels? {
+  choice = try @choice
+  Decibels.units(choice.node_peaks[position])
+}
+
+pub fn build(filter: Filter) -> Cascade {
+  // The stages keep every pole and zero, and add none.
+  claim every root: Root {
+    result.stages.sum(it => it.section.poles.count_of(root)) == filter.poles.count_of(root)
+  }
+
+  claim every root: Root {
+    result.stages.sum(it => it.section.zeros.count_of(root)) == filter.zeros.count_of(root)
+  }
+
+  // Only a filter that still works is ordered, and it only fits if all of its nodes do.
+  claim (result.choice is not none)
+    == result.stages.all(it => it.is_stable() and not it.is_silent())
+  claim if result.choice is some(choice) {
+    choice.node_peaks.size == result.stages.size
+      and if choice.fits {
+        choice.node_peaks.all(peak => peak <= filter.headroom.units)
+      } else {
+        choice.peak > filter.headroom.units
+      }
+  }
+
+  sections = pairing.sections(filter.poles, filter.zeros)
+  count = StageCount.of(sections.size) else panic("a filter has 1 to 16 sections")
+  stage_gain = gain_of_each(filter, sections)
+  sign = (filter.gain else 1.0).sign()
+  stages = rounded_stages(sections, stage_gain, sign, filter.word_length)
+  if not stages.all(it => it.is_stable() and not it.is_silent()) {
+    return Cascade { stages, stage_gain, choice: none }
+  }
+
+  peaks = response.peaks_of_sets(stages.map(stage => response.rounded(stage)))
+  choice = ordering.choose(peaks, count, filter.headroom.units)
+  Cascade { stages: arranged(stages, choice.order), stage_gain, choice }
+}
+
+// The shares are equal, so a stage's coefficients don't depend on where it's put.
+fn gain_of_each(filter: Filter, sections: [Section]) -> F64 {
+  count = F64(sections.size)
+  if filter.gain is some(gain) { return gain.abs().pow(1.0 / count) }
+  peak_db = response.peak(sections.map(section => response.ideal(section, 0.0)))
+  10.0.pow(-peak_db / 20.0 / count)
+}
+
+// One stage takes the sign of the filter's gain.
+fn rounded_stages(
+  sections: [Section],
+  gain: F64,
+  sign: F64,
+  bits: fixed.WordLength,
+) -> List<Biquad> {
+  claim every root: Root {
+    result.sum(it => it.section.poles.count_of(root)) == sections.sum(it => it.poles.count_of(root))
+  }
+
+  claim every root: Root {
+    result.sum(it => it.section.zeros.count_of(root)) == sections.sum(it => it.zeros.count_of(root))
+  }
+
+  List.filled_by(
+    sections.size,
+    i => Biquad(sections[i], if i == 0 { sign * gain } else { gain }, bits),
+  )
+}
+
+fn arranged(stages: [Biquad], order: [Stage]) -> List<Biquad> {
+  proved require stages.size <= 16 and ordering.is_ordering(order, stages.size)
+
+  claim is_permutation(result, stages)
+
+  proof keeps_each_stage(stages, order)
+  order.map(stage => stages[stage])
+}
+
+proof fn keeps_each_stage(stages: [Biquad], order: [Stage]) {
+  require stages.size <= 16, ordering.is_ordering(order, stages.size)
+
+  claim order.all(stage => stage < stages.size)
+    and is_permutation(order.map(stage => stages[stage]), stages)
+
+  prove every stage in order { stage < stages.size }
+  prove every wanted: Biquad {
+    order.map(stage => stages[stage]).count_of(wanted) == stages.count_of(wanted)
+  } by {
+    counts_match(stages, order, wanted, stages.size)
+  }
+}
+
+// The order picks `wanted` from the first `limit` stages as often as it's among them.
+proof fn counts_match(stages: [Biquad], order: [Stage], wanted: Biquad, limit: Int) {
+  require 0 <= limit <= stages.size <= 16, ordering.is_ordering(order, stages.size)
+
+  claim picks(stages, order, wanted, limit) == stages[..limit].count_of(wanted)
+
+  if limit > 0 {
+    counts_match(stages, order, wanted, limit - 1)
+    one_more_pick(stages, order, wanted, limit - 1)
+  }
+}
+
+spec fn picks(stages: [Biquad], order: [Stage], wanted: Biquad, limit: Int) -> Int {
+  order.count(stage => stage < limit and stage < stages.size and identical(stages[stage], wanted))
+}
+
+proof fn one_more_pick(stages: [Biquad], order: [Stage], wanted: Biquad, next: Stage) {
+  require next < stages.size
+
+  claim picks(stages, order, wanted, next + 1)
+    == picks(stages, order, wanted, next)
+      + if identical(stages[next], wanted) { order.count_of(next) } else { 0 }
+}

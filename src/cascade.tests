@@ -1,0 +1,112 @@
+import math { pi }
+import ./filter { Headroom }
+import ./fixed { WordLength }
+
+fn filter_of(
+  poles: Str,
+  zeros: Str,
+  word_length: WordLength = 16,
+  headroom: Headroom = 6,
+) -> Filter {
+  Filter { poles: roots.parse(poles), zeros: roots.parse(zeros), word_length, headroom }
+}
+
+fn Cascade.chosen(self) -> Choice { @choice else panic("the stages work") }
+
+// Two resonators, whose skirts hold each other down.
+fn two_tones(headroom: Headroom) -> Filter {
+  filter_of("0.7±0.7j, -0.6±0.7j, 0.9±0.1j", "±1j, -1, -1, 0.6±0.8j", headroom: headroom)
+}
+
+// Runs a cosine through the stages as firmware would, and returns each node's settled peak in dB.
+fn measured(stages: [Biquad], frequency: F64) -> List<F64> {
+  var signal = List.filled_by(4_000, n => (2.0 * pi * frequency * F64(n)).cos())
+  var levels = List<F64>()
+  for stage in stages {
+    [b0, b1, b2, a1, a2] = stage.coefficients()
+        .map(((_, it)) => fixed.value_of(it.word, stage.bits))
+      else panic("there are five")
+    var x1 = 0.0, x2 = 0.0, y1 = 0.0, y2 = 0.0
+    for edit x in signal {
+      y = b0 * x + b1 * x1 + b2 * x2 - a1 * y1 - a2 * y2
+      x2 = x1
+      x1 = x
+      y2 = y1
+      y1 = y
+      x = y
+    }
+
+    levels.push(
+      20.0 * (signal[3_000..].map(x => x.abs()).max() else panic("it has samples")).log10()
+    )
+  }
+
+  levels
+}
+
+test "tones that are run through the stages reach each node's reported peak, and never pass it" {
+  cascade = build(two_tones(60))
+  runs = List.filled_by(1_001, i => measured(cascade.stages, F64(i) / 2_000.0))
+  for node, peak in cascade.chosen().node_peaks {
+    loudest = runs.map(levels => levels[node]).max() else panic("there were runs")
+    expect F64(peak) / 1000.0 - 0.1 < loudest <= F64(peak) / 1000.0
+  }
+}
+
+test "the lowest achievable peak is the least headroom that fits" {
+  tight = build(two_tones(0)).chosen()
+  expect not tight.fits and tight.peak > 0
+  expect build(two_tones(Decibels.units(tight.peak))).chosen().fits
+  expect not build(two_tones(Decibels.units(tight.peak - 1))).chosen().fits
+}
+
+test "a stage that cuts goes before the one that rings" {
+  cascade = build(Filter { ..filter_of("±0.99j, 0.5, 0.5", "±0.999j, 0.1±0.99j"), gain: 0.25 })
+  expect cascade.stages.map(it => roots.format(it.section.poles)) == ["0±0.99j", "0.5\n0.5"]
+  ringing = build(Filter { ..filter_of("±0.99j", "±0.5j, 1, -1"), gain: 0.25 })
+  expect ringing.stages.map(it => it.section.poles.size) == [0, 1]
+}
+
+test "without a gain, the filter is scaled to peak at 0 dB" {
+  cascade = build(filter_of("0.5", "-1"))
+  expect cascade.stages[0].b0.word == 4_096 and cascade.node_peak(0) == 0.001
+  expect build(two_tones(6)).node_peak(2) is some(output) and -0.05 < output < 0.05
+}
+
+test "a gain is shared equally, and keeps its sign" {
+  cascade = build(Filter { ..two_tones(6), gain: -0.125 })
+  expect cascade.stages.map(it => it.b0.word).sorted() == [-8_192, 8_192, 8_192]
+
+  // A lone stage gets the gain exactly, so a tie is still a tie.
+  expect build(Filter { ..filter_of("0.5", "", 4), gain: each(0.375, 0.625) }).stages[0].b0.word
+    == 2
+}
+
+test "a filter that rounding makes unstable or silent has no ordering" {
+  expect build(Filter { ..filter_of("0.999, ±0.5j", "", 8, 1000), gain: 1.0 }).choice is none
+  expect build(Filter { ..filter_of("0.5", "", 8), gain: 0.001 }).choice is none
+}
+
+test "the most extreme filters are built" {
+  poles = each("", "0", "0.9999999999999999,".repeat(4), "5e-324±5e-324j")
+  zeros = each("0", "1, -1, 1", "1e6±1e6j, -1e6, 1e6")
+  gain: filter.Gain? = each(none, 5e-324, -1e6)
+  expect build(Filter { ..filter_of(poles, zeros, each(2, 32)), gain }).stage_gain > 0.0
+}
+
+test "any filter is built" (
+  poles: [(i8, i8); 3],
+  zeros: [(roots.Part, roots.Part); 3],
+  word_length: WordLength,
+  gain: filter.Gain?,
+) {
+  cascade = build(Filter {
+    poles: poles.map(((re, im)) => Root.conjugates(F64(re) / 181.1, F64(im) / 181.1)),
+    zeros: zeros.map(((re, im)) => Root.conjugates(re, im)),
+    word_length,
+    headroom: 6,
+    gain,
+  })
+
+  expect cascade.stages.size == 3 and json.decode<Cascade>(json.encode(cascade)) == cascade
+}
