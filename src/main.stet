@@ -10,9 +10,11 @@ import server/saved_state
 import ./designs
 import ./layout
 import ./state { database }
+import ./workbench
 
 fn add_routes(edit router: http.Router<()>) {
   designs.add_routes(edit router)
+  workbench.add_routes(edit router)
   router.health("/healthz", () => true)
 }
 

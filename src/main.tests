@@ -75,3 +75,88 @@ test "a long list of designs comes in pages, newest first" {
     expect second.contains(paths[0]) and not second.contains(paths[1])
   })
 }
+
+// Its one pole pair rounds to 0.5±0.5j.
+const coarse = Fields {
+  name: "Coarse",
+  poles: "0.5±0.51j",
+  zeros: "-1, -1",
+  word_length: "6",
+  headroom: "12",
+  gain: "0.25",
+}
+
+test "the pages compare a stage's ideal and rounded poles" {
+  with_server(() => {
+    path = saved(coarse)
+    overview = anonymous().get(path)
+    expect overview.contains("Every node is within the headroom.")
+      and overview.contains("{path}/stages/1")
+    stage = anonymous().get("{path}/stages/1")
+    for shown in [overview, stage] {
+      expect shown.contains("0.50000000 + 0.51000000j")
+        and shown.contains("0.50000000 - 0.50000000j")
+      expect shown.contains("7.732%") and shown.contains("-1.00000000")
+    }
+
+    expect stage.body.contains("<td>0.7142128534</td><td>0.7071067812</td>")  // the radii
+    expect stage.body.contains("<td>0</td><td>0.7071</td>")                   // their slopes
+    expect stage.body.contains("<th>a2</th><td>0.5101000000</td><td>0.5000000000</td>")
+  })
+}
+
+test "a design or a stage that doesn't exist isn't found" {
+  with_server(() => {
+    path = saved(lowpass)
+    expect anonymous().get("{path}/stages/2").contains("stage 2 of 2")
+    for missing in [
+      "/designs/nothing",
+      "/designs/nothing/stages/1",
+      "{path}/stages/0",
+      "{path}/stages/3",
+    ] {
+      expect anonymous().get(missing).status() == 404
+    }
+  })
+}
+
+// Its gain is 4 at DC, which is 12.041 dB.
+const loud = Fields { ..lowpass, poles: "0.75", zeros: "", gain: "1" }
+
+test "a design that can't fit gets its lowest peak, and no claim of success" {
+  with_server(() => {
+    page = anonymous().get(saved(loud))
+    expect page.contains("No ordering fits")
+      and page.contains("lowest achievable peak is 12.042 dB")
+    expect page.contains("Clips: 6.042 dB over") and not page.contains("within the headroom")
+    fitting = anonymous().get(saved(Fields { ..loud, headroom: "12.042" }))
+    expect fitting.contains("within the headroom") and not fitting.contains("Clips")
+  })
+}
+
+const unstable = Fields { ..loud, poles: "0.999", word_length: "8", headroom: "1000" }
+const silent = Fields { ..loud, gain: "1e-9" }
+
+test "a stage that's unstable, silent or saturated is pointed out" {
+  with_server(() => {
+    for (fields, warning) in [(unstable, "Unstable:"), (silent, "Silent:")] {
+      path = saved(fields)
+      page = anonymous().get(path)
+      expect page.contains(warning)
+        and page.contains("doesn't work")
+        and not page.contains("within the")
+      expect anonymous().get("{path}/stages/1").contains(warning)
+    }
+
+    page = anonymous().get(saved(Fields { ..loud, zeros: "-1, -1", headroom: "40" }))
+    expect page.contains("b1 saturates.") and page.contains("But a coefficient saturates")
+  })
+}
+
+test "the stage with the most margin at risk is the one that needs more bits" {
+  with_server(() => {
+    page = anonymous().get(saved(Fields { ..lowpass, poles: "0.1±0.5j, 0.7±0.7j, -0.8±0.3j" }))
+    marked = page.body.split_text("<tr>").filter(row => row.contains("Needs more bits first."))
+    expect marked.size == 1 and marked[0].contains("0.70000000 + 0.70000000j")
+  })
+}

@@ -1,4 +1,6 @@
 // The stored data. Each change is synced to disk before its response is sent.
+import error
+import server/http { Request }
 import server/saved_state { Tx }
 import server/store
 import ./filter { Filter }
@@ -15,3 +17,8 @@ pub State is saved_state.Stored {
 }
 
 pub const database = saved_state.Database<State>.new()
+
+// Fails with 404 if there's no such design.
+pub fn find(request: Request, id: Str) -> Design {
+  error.found(database.read(request, state => state.designs.get(id)))
+}

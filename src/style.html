@@ -10,4 +10,11 @@
   button { font: inherit; padding: .35rem 1rem; }
   .notice { padding: .6rem .9rem; border-left: 4px solid #b7791f; background: #fdf6e3; overflow-wrap: anywhere; }
   .notice.bad { border-color: #c01c28; background: #fdeeee; }
+  .notice.good { border-color: #26794a; background: #ecf7f0; }
+  .note { color: #566171; font-size: 13px; }
+  .line { display: block; }
+  nav > * { margin-right: .6rem; }
+  table { display: block; overflow-x: auto; border-collapse: collapse; font-variant-numeric: tabular-nums; }
+  th, td { padding: .3rem .6rem; border-bottom: 1px solid #e3e7ec; text-align: right; vertical-align: top; white-space: nowrap; }
+  td.remarks { text-align: left; white-space: normal; color: #9a3412; }
 </style>

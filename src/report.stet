@@ -1,0 +1,212 @@
+// The pages that show a design: one for the whole cascade, and one for each stage.
+import markup
+import ./biquad { Biquad }
+import ./cascade { Cascade }
+import ./filter { Decibels, Filter }
+import ./fixed
+import ./roots { Point }
+import ./sensitivity { Pole }
+
+pub fn overview(id: Str, filter: Filter, built: Cascade) -> Html {
+  weakest = neediest_stage(built)
+  var rows = List<Html>()
+  for position, stage in built.stages {
+    poles = sensitivity.poles_of(stage)
+    var remarks = warnings(filter, built, position)
+    if weakest == position { remarks.push("Needs more bits first.") }
+    rows.push("""
+      <tr>
+      <th><a href="/designs/{id}/stages/{position + 1}">Stage {position + 1}</a></th>
+      <td>{lines(poles.map(pole => point(pole.ideal)))}</td>
+      <td>{lines(poles.map(pole => point(pole.rounded)))}</td>
+      <td>{lines(zeros_of(stage))}</td>
+      <td>{lines(poles.map(pole => percent(pole.margin_at_risk())))}</td>
+      <td>{peak_text(built, position)}</td>
+      <td class="remarks">{lines(remarks)}</td>
+      </tr>
+      """)
+  }
+
+  """
+    {verdict(filter, built)}
+    <p>Words of {filter.word_length} bits, with {filter.word_length - 2} after the binary point.
+    The headroom is {filter.headroom} dB. Each stage has a gain of {number(built.stage_gain)}.</p>
+    <table>
+    <tr><th></th><th>Ideal poles</th><th>Rounded poles</th><th>Zeros</th><th>Margin at risk</th>
+    <th>Peak at output</th><th></th></tr>
+    {rows}
+    </table>
+    {margin_note}
+    """
+}
+
+const margin_note: Html = """
+  <p class="note">The margin at risk is about how far a pole's radius can move when each coefficient
+  is off by half a step, as a share of its distance from the unit circle.</p>
+  """
+
+fn verdict(filter: Filter, built: Cascade) -> Html {
+  choice = built.choice else return """
+    <p class="notice bad"><b>The rounded filter doesn't work.</b> Rounding to {filter.word_length}
+    bits leaves a stage unstable or silent, and no ordering can mend that.</p>
+    """
+
+  peak = Decibels.units(choice.peak)
+  if not choice.fits {
+    return """
+      <p class="notice bad"><b>No ordering fits the headroom.</b>
+      The lowest achievable peak is {peak} dB, in the order below.</p>
+      """
+  }
+
+  var notice: Html = """
+    <p class="notice good"><b>Every node is within the headroom.</b>
+    The highest peak is {peak} dB, in the order below.</p>
+    """
+
+  if built.stages.any(stage => not stage.saturated().is_empty()) {
+    notice.add(
+      "<p class='notice'>But a coefficient saturates, so the response may be far from the ideal one.</p>"
+    )
+  }
+
+  notice
+}
+
+// The position of the stage that has the pole with the most margin at risk.
+fn neediest_stage(built: Cascade) -> Size? {
+  var risks = List<(Size, F64)>()
+  for position, stage in built.stages {
+    for pole in sensitivity.poles_of(stage) { risks.push((position, pole.margin_at_risk())) }
+  }
+
+  (position, _) = try risks.max_by(((_, risk)) => risk)
+  position
+}
+
+fn warnings(filter: Filter, built: Cascade, position: Size) -> List<Text> {
+  stage = built.stages[position]
+  var found = List<Text>()
+  if not stage.is_stable() {
+    found.push("Unstable: a rounded pole isn't inside the unit circle.")
+  }
+
+  if stage.is_silent() { found.push("Silent: the numerator rounds to zero.") }
+  for name in stage.saturated() { found.push("{name} saturates.") }
+  if built.node_peak(position) is some(peak) and peak > filter.headroom {
+    found.push("Clips: {peak - filter.headroom} dB over the headroom.")
+  }
+
+  found
+}
+
+pub fn stage_page(id: Str, filter: Filter, built: Cascade, position: Size) -> Html {
+  stage = built.stages[position]
+  var notices = List<Html>()
+  for warning in warnings(filter, built, position) {
+    notices.push("<p class='notice bad'>{warning}</p>")
+  }
+
+  """
+    {stage_links(id, built.stages.size, position)}
+    {notices}
+    <p>Peak gain at this stage's output: {peak_text(built, position)}.
+    The headroom is {filter.headroom} dB.</p>
+    <h2>Poles</h2>
+    {pole_table(sensitivity.poles_of(stage))}
+    <h2>Zeros</h2>
+    <p>{lines(zeros_of(stage))}</p>
+    <h2>Coefficients</h2>
+    {coefficient_table(stage)}
+    """
+}
+
+fn stage_links(id: Str, count: Size, current: Size) -> Html {
+  var links: List<Html> = ["<a href='/designs/{id}'>All stages</a>"]
+  for position in 0..count {
+    label = position + 1
+    links.push(
+      if position == current {
+        " <b>{label}</b>"
+      } else {
+        " <a href='/designs/{id}/stages/{label}'>{label}</a>"
+      }
+    )
+  }
+
+  "<nav>{links}</nav>"
+}
+
+fn pole_table(poles: [Pole]) -> Html {
+  if poles.is_empty() { return "<p>None</p>" }
+  var rows = List<Html>()
+  for pole in poles {
+    slopes: Html = match pole.slopes {
+      some(slope) => "<td>{number(slope.by_a1)}</td><td>{number(slope.by_a2)}</td>"
+      none => "<td colspan='2'>Unbounded at a double pole</td>"
+    }
+
+    rows.push("""
+      <tr><td>{point(pole.ideal)}</td><td>{point(pole.rounded)}</td>
+      <td>{pole.ideal.radius().to_fixed(10)}</td><td>{pole.rounded.radius().to_fixed(10)}</td>
+      <td>{number(pole.ideal.distance(pole.rounded))}</td>
+      {slopes}<td>{percent(pole.margin_at_risk())}</td></tr>
+      """)
+  }
+
+  """
+    <table>
+    <tr><th>Ideal</th><th>Rounded</th><th>Ideal radius</th><th>Rounded radius</th><th>Moved by</th>
+    <th>∂r/∂a1</th><th>∂r/∂a2</th><th>Margin at risk</th></tr>
+    {rows}
+    </table>
+    {margin_note}
+    """
+}
+
+fn coefficient_table(stage: Biquad) -> Html {
+  var rows = List<Html>()
+  for (name, it) in stage.coefficients() {
+    value = fixed.value_of(it.word, stage.bits)
+    rows.push("""
+      <tr><th>{name}</th><td>{decimals(it.ideal, 10)}</td><td>{decimals(value, 10)}</td>
+      <td>{it.word}</td><td>{number(value - it.ideal)}</td></tr>
+      """)
+  }
+
+  """
+    <table><tr><th></th><th>Ideal</th><th>Rounded</th><th>Word</th><th>Error</th></tr>{rows}</table>
+    <p class="note">y[n] = b0 x[n] + b1 x[n−1] + b2 x[n−2] − a1 y[n−1] − a2 y[n−2]</p>
+    """
+}
+
+fn zeros_of(stage: Biquad) -> List<Text> {
+  texts = stage.section.zeros.flat_map(root => root.points()).map(zero => point(zero))
+  if texts.is_empty() { ["None"] } else { texts }
+}
+
+fn peak_text(built: Cascade, position: Size) -> Text {
+  if built.node_peak(position) is some(peak) { "{peak} dB" } else { "not computed" }
+}
+
+fn lines(texts: [Text]) -> Html { Html.join(texts.map(text => line(text))) }
+fn line(text: Str) -> Html { "<span class='line'>{text}</span>" }
+
+fn point(at: Point) -> Text {
+  if at.im == 0.0 { return decimals(at.re, 8) }
+  "{decimals(at.re, 8)} {if at.im < 0.0 { "-" } else { "+" }} {decimals(at.im.abs(), 8)}j"
+}
+
+// Adding zero turns -0 into 0.
+fn decimals(x: F64, places: u8) -> Text { (x + 0.0).to_fixed(places) }
+
+fn percent(share: F64) -> Text { "{number(100.0 * share)}%" }
+
+// Four significant digits.
+fn number(x: F64) -> Text {
+  if x == 0.0 { return "0" }
+  (digits, exponent) = x.decimal_digits() else panic("the number is finite")
+  extra = max("{digits.abs()}".size - 4, 0)
+  kept = digits.mul_div(1, 10.pow(extra), :half_even) else panic("a quotient fits")
+  "{F64.from_decimal(kept, exponent + extra)}"
+}
