@@ -1,5 +1,6 @@
 // These tests run the real server on a simulated network, disk and clock.
-import server/scenarios { Reply, anonymous, power_loss, start }
+import tasks
+import server/scenarios { Reply, anonymous, checkpoint, power_loss, start }
 import ./form { Fields }
 
 with scenarios
@@ -158,5 +159,26 @@ test "the stage with the most margin at risk is the one that needs more bits" {
     page = anonymous().get(saved(Fields { ..lowpass, poles: "0.1±0.5j, 0.7±0.7j, -0.8±0.3j" }))
     marked = page.body.split_text("<tr>").filter(row => row.contains("Needs more bits first."))
     expect marked.size == 1 and marked[0].contains("0.70000000 + 0.70000000j")
+  })
+}
+
+// Counts how often the server computes a design's responses during these steps.
+fn computations_in(steps: fn()) -> Int {
+  since = checkpoint()
+  steps()
+  since.log_lines().count(line => line.contains("computed the responses"))
+}
+
+test "responses are computed once for all of a design's pages and readers" {
+  with_server(() => {
+    path = saved(lowpass)
+    count = computations_in(() => {
+      pages = tasks.map_index(4, _ => anonymous().get(path).body)
+      expect pages.all(page => page == pages[0] and page.contains("Stage 2"))
+      expect anonymous().get(path).body == pages[0]
+      expect anonymous().get("{path}/stages/1").status() == 200
+    })
+
+    expect count == 1
   })
 }

@@ -2,15 +2,17 @@
 import error
 import server/http { Anyone, Request, Response }
 import server/verbs { Verbs }
-import ./cascade { Cascade }
-import ./filter { Filter }
+import ./analysis
 import ./layout
 import ./report
 import ./state
 
 pub fn add_routes(edit router: http.Router<()>) {
-  router.read("GET /designs/:id", show_design)
-  router.read("GET /designs/:id/stages/:number", show_stage)
+  // The longest design's first view takes about 0.2 s, which is too near the usual limit.
+  router.with(http.Options { cpu: 5s }, group => {
+    group.read("GET /designs/:id", show_design)
+    group.read("GET /designs/:id/stages/:number", show_stage)
+  })
 }
 
 fn show_design(_: Anyone, request: Request, id: Str) -> Response {
@@ -18,18 +20,14 @@ fn show_design(_: Anyone, request: Request, id: Str) -> Response {
   layout.respond(
     200,
     design.name,
-    report.overview(id, design.filter, analyze(request, design.filter)),
+    report.overview(id, design.filter, analysis.of(request, design.filter).cascade),
   )
 }
 
 fn show_stage(_: Anyone, request: Request, id: Str, number: Int) -> Response {
   design = state.find(request, id)
-  built = analyze(request, design.filter)
+  built = analysis.of(request, design.filter).cascade
   if not (1 <= number <= built.stages.size) { fail error.not_found() }
   title = "{design.name}: stage {number} of {built.stages.size}"
   layout.respond(200, title, report.stage_page(id, design.filter, built, number - 1))
-}
-
-fn analyze(request: Request, filter: Filter) -> Cascade {
-  request.compute(() => cascade.build(filter))
 }
