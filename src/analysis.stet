@@ -3,9 +3,10 @@ import json { Json }
 import server/cached
 import server/http { Request }
 import ./cascade { Cascade }
+import ./curves { Curves }
 import ./filter { Filter }
 
-pub data Analysis is Json { cascade: Cascade }
+pub data Analysis is Json { cascade: Cascade, curves: Curves }
 
 // The cache's key is the whole filter, and the answer depends on nothing else. So an edit needs no
 // invalidation, and can't be answered from an earlier version. This isn't a `cached.Source`, since
@@ -18,4 +19,7 @@ pub fn of(request: Request, filter: Filter) -> Analysis {
   })
 }
 
-fn analyze(filter: Filter) -> Analysis uses nothing { Analysis { cascade: cascade.build(filter) } }
+fn analyze(filter: Filter) -> Analysis uses nothing {
+  built = cascade.build(filter)
+  Analysis { curves: curves.of(built), cascade: built }
+}

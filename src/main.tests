@@ -97,6 +97,7 @@ test "the pages compare a stage's ideal and rounded poles" {
     for shown in [overview, stage] {
       expect shown.contains("0.50000000 + 0.51000000j")
         and shown.contains("0.50000000 - 0.50000000j")
+      expect shown.contains("Magnitude response")
       expect shown.contains("7.732%") and shown.contains("-1.00000000")
     }
 

@@ -1,13 +1,16 @@
 // The pages that show a design: one for the whole cascade, and one for each stage.
 import markup
+import ./analysis { Analysis }
 import ./biquad { Biquad }
 import ./cascade { Cascade }
 import ./filter { Decibels, Filter }
 import ./fixed
+import ./plot
 import ./roots { Point }
 import ./sensitivity { Pole }
 
-pub fn overview(id: Str, filter: Filter, built: Cascade) -> Html {
+pub fn overview(id: Str, filter: Filter, found: Analysis) -> Html {
+  built = found.cascade
   weakest = neediest_stage(built)
   var rows = List<Html>()
   for position, stage in built.stages {
@@ -37,6 +40,7 @@ pub fn overview(id: Str, filter: Filter, built: Cascade) -> Html {
     {rows}
     </table>
     {margin_note}
+    {plot.response(found.curves, built.stages.size - 1, filter.headroom)}
     """
 }
 
@@ -100,7 +104,8 @@ fn warnings(filter: Filter, built: Cascade, position: Size) -> List<Text> {
   found
 }
 
-pub fn stage_page(id: Str, filter: Filter, built: Cascade, position: Size) -> Html {
+pub fn stage_page(id: Str, filter: Filter, found: Analysis, position: Size) -> Html {
+  built = found.cascade
   stage = built.stages[position]
   var notices = List<Html>()
   for warning in warnings(filter, built, position) {
@@ -118,6 +123,8 @@ pub fn stage_page(id: Str, filter: Filter, built: Cascade, position: Size) -> Ht
     <p>{lines(zeros_of(stage))}</p>
     <h2>Coefficients</h2>
     {coefficient_table(stage)}
+    <h2>Response</h2>
+    {plot.response(found.curves, position, filter.headroom)}
     """
 }
 

@@ -20,14 +20,15 @@ fn show_design(_: Anyone, request: Request, id: Str) -> Response {
   layout.respond(
     200,
     design.name,
-    report.overview(id, design.filter, analysis.of(request, design.filter).cascade),
+    report.overview(id, design.filter, analysis.of(request, design.filter)),
   )
 }
 
 fn show_stage(_: Anyone, request: Request, id: Str, number: Int) -> Response {
   design = state.find(request, id)
-  built = analysis.of(request, design.filter).cascade
-  if not (1 <= number <= built.stages.size) { fail error.not_found() }
-  title = "{design.name}: stage {number} of {built.stages.size}"
-  layout.respond(200, title, report.stage_page(id, design.filter, built, number - 1))
+  found = analysis.of(request, design.filter)
+  count = found.cascade.stages.size
+  if not (1 <= number <= count) { fail error.not_found() }
+  title = "{design.name}: stage {number} of {count}"
+  layout.respond(200, title, report.stage_page(id, design.filter, found, number - 1))
 }

@@ -1,0 +1,31 @@
+import ./filter { Filter }
+import ./fixed { WordLength }
+import ./roots
+
+fn cascade_of(poles: Str, word_length: WordLength) -> Cascade {
+  cascade.build(Filter {
+    poles: roots.parse(poles),
+    zeros: roots.parse("-1, -1, 1"),
+    word_length,
+    headroom: 6,
+  })
+}
+
+test "each node's curve rises to its reported peak, however sharp that is" {
+  built = cascade_of("0.70710±0.70710j, -0.6±0.79999j, 0.5", 24)
+  curves = of(built)
+  choice = built.choice else panic("the stages work")
+  expect curves.ideal.size == 3 and curves.rounded.size == 3
+  for node, peak in choice.node_peaks {
+    expect curves.rounded[node].max() is some(top) and top.is_near(F64(peak) / 1000.0, 0.05)
+  }
+
+  expect curves.ideal[2].max() is some(output) and output.is_near(0.0, 0.05)
+  expect curves.ideal[2][0] == silence_db
+  expect json.decode<Curves>(json.encode(curves)) == curves
+}
+
+test "an unstable filter has only its ideal curves" {
+  curves = of(cascade_of("0.999", 8))
+  expect curves.ideal.size == 2 and curves.rounded == []
+}
