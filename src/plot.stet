@@ -1,7 +1,11 @@
 // Draws responses and poles as SVG.
 import markup
+import math { pi }
+import ./biquad { Biquad }
 import ./curves { Curves }
 import ./filter { Headroom }
+import ./roots { Point }
+import ./sensitivity { Pole }
 
 const ideal_color = "#1a5fb4"
 const rounded_color = "#d9480f"
@@ -85,6 +89,90 @@ fn grid(top_db: Int) -> List<Html> {
 fn curve(frequencies: [F64], levels: [F64], top_db: Int, color: Str, thickness: Int) -> Html {
   points = List.filled_by(levels.size, i => (x_of(frequencies[i]), y_of(levels[i], top_db)))
   polyline(points, color, thickness)
+}
+
+const plane_size = 320.0
+
+// A square of the z-plane, which extends `reach` from its center each way.
+data View { center: Point, reach: F64 }
+
+fn View.place(self, point: Point) -> (F64, F64) {
+  half = plane_size / 2.0
+  (half + half * (point.re - @center.re) / @reach, half - half * (point.im - @center.im) / @reach)
+}
+
+// These stages' poles and zeros, around the whole unit circle.
+pub fn plane(stages: [Biquad]) -> Html {
+  poles = stages.flat_map(stage => sensitivity.poles_of(stage))
+  zeros = stages.flat_map(stage => stage.section.zeros).flat_map(root => root.points())
+  radii = poles.map(pole => pole.rounded.radius()) + zeros.map(zero => zero.radius())
+
+  // A distant zero is left out, or the unit circle would shrink to a dot.
+  var farthest = 1.0
+  for radius in radii {
+    if radius <= 4.0 { farthest = max(farthest, radius) }
+  }
+
+  view = View { center: Point { re: 0.0, im: 0.0 }, reach: 1.15 * farthest }
+  draw_plane(
+    view,
+    poles,
+    zeros,
+    "<b class='ideal'>×</b> ideal poles, <b class='rounded'>+</b> rounded poles, ○ zeros",
+  )
+}
+
+// The stage's pole with the most margin at risk, beside the nearest part of the unit circle.
+pub fn close_up(stage: Biquad) -> Html {
+  poles = sensitivity.poles_of(stage)
+  pole = poles.max_by(it => it.margin_at_risk()) else return ""
+  reach = 1.4 * max(1.0 - pole.ideal.radius(), pole.ideal.distance(pole.rounded))
+  draw_plane(View { center: pole.ideal, reach }, poles, [], "Close up, beside the unit circle")
+}
+
+fn draw_plane(view: View, poles: [Pole], zeros: [Point], caption: Html) -> Html {
+  var parts: List<Html> = [unit_circle(view)]
+  for zero in zeros {
+    (x, y) = view.place(zero)
+    if not is_visible(x, y) { continue }
+    parts.push("<circle cx='{px(x)}' cy='{px(y)}' r='5' fill='none' stroke='#1c2430'/>")
+  }
+
+  for pole in poles {
+    parts.push(cross(view.place(pole.ideal), 5.0, 5.0, ideal_color))
+    parts.push(cross(view.place(pole.rounded), 7.0, 0.0, rounded_color))
+  }
+
+  """
+    <figure>
+    <svg viewBox="0 0 {plane_size} {plane_size}" width="{plane_size}" height="{plane_size}" class="plane" role="img" aria-label="The z-plane">{parts}</svg>
+    <figcaption>{caption}</figcaption>
+    </figure>
+    """
+}
+
+fn is_visible(x: F64, y: F64) -> Bool { 0.0 <= x <= plane_size and 0.0 <= y <= plane_size }
+
+// Draws just the arc near the view, since a close-up's whole circle is too large for a browser.
+fn unit_circle(view: View) -> Html {
+  middle = view.center.im.atan2(view.center.re)
+  half_arc = min(4.0 * view.reach, pi)
+  points = List.filled_by(121, i => {
+    angle = middle + half_arc * F64(i - 60) / 60.0
+    view.place(Point { re: angle.cos(), im: angle.sin() })
+  })
+
+  polyline(points, "#8a94a3", 1)
+}
+
+// Two strokes at right angles, one of which reaches (dx, dy) from the center.
+fn cross(center: (F64, F64), dx: F64, dy: F64, color: Str) -> Html {
+  (x, y) = center
+  if not is_visible(x, y) { return "" }
+  Html.join([
+    polyline([(x - dx, y - dy), (x + dx, y + dy)], color, 2),
+    polyline([(x + dy, y - dx), (x - dy, y + dx)], color, 2),
+  ])
 }
 
 fn polyline(points: [(F64, F64)], color: Str, thickness: Int) -> Html {

@@ -1,3 +1,5 @@
+import ./pairing { Section }
+
 const slope = Curves {
   frequencies: [0.0, 0.25, 0.5],
   ideal: [[0.0, -40.0, -500.0]],
@@ -13,4 +15,20 @@ test "both curves are drawn to scale, under the headroom's line" {
 test "a distant headroom doesn't squeeze the curves" {
   svg = response(Curves { ..slope, rounded: [] }, 0, 500).into_text()
   expect svg.count("<polyline") == 1 and svg.contains("50,58 ") and not svg.contains("headroom")
+}
+
+fn stage(poles: Str, zeros: Str) -> Biquad {
+  Biquad(Section { poles: roots.parse(poles), zeros: roots.parse(zeros) }, 1.0, 6)
+}
+
+test "the plane marks each pole twice, and leaves out a distant zero" {
+  svg = plane([stage("0.5±0.51j", "-1, 1000")]).into_text()
+  expect svg.count(ideal_color) == 4 and svg.count(rounded_color) == 4
+  expect svg.count("<circle") == 1 and svg.contains("20.9")
+}
+
+test "the close-up is centered on the ideal pole, and shows where it moved" {
+  svg = close_up(stage("0.5±0.51j", "")).into_text()
+  expect svg.contains("155,155 165,165") and svg.contains("153,164 167,164")
+  expect close_up(stage("", "-1")).text() == ""
 }

@@ -40,7 +40,10 @@ pub fn overview(id: Str, filter: Filter, found: Analysis) -> Html {
     {rows}
     </table>
     {margin_note}
+    <div class="figures">
+    {plot.plane(built.stages)}
     {plot.response(found.curves, built.stages.size - 1, filter.headroom)}
+    </div>
     """
 }
 
@@ -119,6 +122,7 @@ pub fn stage_page(id: Str, filter: Filter, found: Analysis, position: Size) -> H
     The headroom is {filter.headroom} dB.</p>
     <h2>Poles</h2>
     {pole_table(sensitivity.poles_of(stage))}
+    <div class="figures">{plot.plane([stage])}{plot.close_up(stage)}</div>
     <h2>Zeros</h2>
     <p>{lines(zeros_of(stage))}</p>
     <h2>Coefficients</h2>

@@ -22,4 +22,6 @@
   svg { max-width: 100%; height: auto; }
   .ideal { color: #1a5fb4; }
   .rounded { color: #d9480f; }
+  .figures { display: flex; flex-wrap: wrap; gap: 0 2rem; }
+  .plane { border: 1px solid #e3e7ec; }
 </style>
