@@ -183,3 +183,46 @@ test "responses are computed once for all of a design's pages and readers" {
     expect count == 1
   })
 }
+
+fn download(path: Str) -> Reply { anonymous().get("{path}/coefficients.csv") }
+
+test "the download has each stage's words, in the chosen order" {
+  with_server(() => {
+    // The stage with no poles is paired last, but has to run first.
+    path = saved(Fields {
+      ..coarse,
+      poles: "±0.99j",
+      zeros: "±0.5j, 1, -1",
+      word_length: "8",
+      headroom: "23",
+    })
+
+    expect anonymous().get(path).contains("{path}/coefficients.csv")
+    sheet = download(path)
+    expect sheet.header("content-type").starts_with("text/csv")
+    expect sheet.header("content-disposition").contains("coefficients.csv")
+    expect sheet.body.lines() == [
+      "stage,b0,b1,b2,a1,a2,word_length,fraction_bits,peak_db,clips,saturates",
+      "1,32,0,-32,0,0,8,6,0.001,false,false",
+      "2,32,0,8,0,63,8,6,27.605,true,false",
+    ]
+  })
+}
+
+test "the download marks a saturated stage" {
+  with_server(() => {
+    sheet = download(saved(Fields { ..loud, zeros: "-1, -1", word_length: "32", headroom: "40" }))
+    expect sheet.body.lines()[1]
+      == "1,1073741824,2147483647,1073741824,-805306368,0,32,30,24.084,false,true"
+  })
+}
+
+test "an unstable or silent filter can't be downloaded" {
+  with_server(() => {
+    for fields in [unstable, silent] {
+      path = saved(fields)
+      expect download(path).status() == 409
+        and not anonymous().get(path).contains("coefficients.csv")
+    }
+  })
+}

@@ -30,7 +30,14 @@ pub fn overview(id: Str, filter: Filter, found: Analysis) -> Html {
       """)
   }
 
+  download: Html = if built.choice is none {
+    ""
+  } else {
+    "<a href='/designs/{id}/coefficients.csv'>Download the coefficients</a>"
+  }
+
   """
+    <nav>{download}</nav>
     {verdict(filter, built)}
     <p>Words of {filter.word_length} bits, with {filter.word_length - 2} after the binary point.
     The headroom is {filter.headroom} dB. Each stage has a gain of {number(built.stage_gain)}.</p>

@@ -1,8 +1,10 @@
 // The routes that show what rounding does to a design.
 import error
 import server/http { Anyone, Request, Response }
+import server/sheets
 import server/verbs { Verbs }
 import ./analysis
+import ./firmware
 import ./layout
 import ./report
 import ./state
@@ -12,6 +14,7 @@ pub fn add_routes(edit router: http.Router<()>) {
   router.with(http.Options { cpu: 5s }, group => {
     group.read("GET /designs/:id", show_design)
     group.read("GET /designs/:id/stages/:number", show_stage)
+    group.read("GET /designs/:id/coefficients.csv", download)
   })
 }
 
@@ -31,4 +34,12 @@ fn show_stage(_: Anyone, request: Request, id: Str, number: Int) -> Response {
   if not (1 <= number <= count) { fail error.not_found() }
   title = "{design.name}: stage {number} of {count}"
   layout.respond(200, title, report.stage_page(id, design.filter, found, number - 1))
+}
+
+fn download(_: Anyone, request: Request, id: Str) -> Response {
+  filter = state.find(request, id).filter
+  sheet = firmware.sheet(analysis.of(request, filter).cascade, filter.headroom)
+    else fail error.conflict("Rounding leaves a stage unstable or silent, so there's no download.")
+
+  sheets.download("coefficients.csv", sheet)
 }
