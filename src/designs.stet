@@ -4,9 +4,9 @@ import markup
 import server/http { Anyone, NoLimit, Request, Response }
 import server/rules
 import server/verbs { Verbs }
-import ./form { Fields }
+import ./form { Fields, Refusal }
 import ./layout
-import ./state { database }
+import ./state { Design, database }
 
 const designs_per_page = 100
 const max_designs = 100_000
@@ -15,6 +15,9 @@ pub fn add_routes(edit router: http.Router<()>) {
   router.read("GET /", list)
   router.read("GET /designs/new", new_form)
   router.write("POST /designs", create)
+  router.read("GET /designs/:id/edit", edit_form)
+  router.write("POST /designs/:id", update)
+  router.write("POST /designs/:id/delete", delete)
 }
 
 data Cursor is http.Query { from: Text = "" }
@@ -55,5 +58,45 @@ fn create(_: Anyone<NoLimit>, request: Request, fields: Fields) -> Response {
     id = tx.new_id()
     state.designs.insert(id, design)
     http.redirect("/designs/{id}")
+  })
+}
+
+fn edit_form(_: Anyone, request: Request, id: Str) -> Response {
+  edit_page(200, id, Fields.of(state.find(request, id)), none)
+}
+
+fn edit_page(status: u16, id: Str, fields: Fields, refusal: Refusal?) -> Response {
+  layout.respond(
+    status,
+    "Edit design",
+    """
+      <nav><a href="/designs/{id}">Show the saved design</a></nav>
+      {fields.html("/designs/{id}", refusal)}
+      <details><summary>Delete this design</summary>
+      <form method="post" action="/designs/{id}/delete"><button>Delete it for good</button></form>
+      </details>
+      """,
+  )
+}
+
+fn update(_: Anyone<NoLimit>, request: Request, id: Str, fields: Fields) -> Response {
+  edited = fields.design() catch refusal { return edit_page(400, id, fields, refusal) }
+  database.write(request, rules.no_caller(), (state, _) => {
+    current = error.found(state.designs.get(id)).revision
+    if fields.revision != current {
+      message = "Someone has saved this design since you opened it. Save again to replace theirs."
+      return edit_page(409, id, Fields { ..fields, revision: current }, Refusal { message })
+    }
+
+    state.designs.put(id, Design { ..edited, revision: current + 1 })
+    http.redirect("/designs/{id}")
+  })
+}
+
+fn delete(_: Anyone<NoLimit>, request: Request, id: Str) -> Response {
+  database.write(request, rules.no_caller(), (state, _) => {
+    if not state.designs.has(id) { fail error.not_found() }
+    state.designs.remove(id)
+    http.redirect("/")
   })
 }

@@ -14,11 +14,25 @@ pub data Fields is http.Form {
   word_length: Text = "",
   headroom: Text = "",
   gain: Text = "",
+  revision: Int? = none,  // of the design that the form was filled from
 }
 
 pub data Refusal { message: Text }
 
 pub fn Fields.blank() -> Fields { Fields { word_length: "16", headroom: "6" } }
+
+pub fn Fields.of(design: Design) -> Fields {
+  filter = design.filter
+  Fields {
+    name: design.name,
+    poles: roots.format(filter.poles),
+    zeros: roots.format(filter.zeros),
+    word_length: "{filter.word_length}",
+    headroom: filter.headroom.text().without_trailing_zeros(),
+    gain: if filter.gain is some(gain) { "{gain}" } else { "" },
+    revision: design.revision,
+  }
+}
 
 pub fn Fields.design(self) -> Design {
   name = Name.of(@name.trim()) else fail Refusal { message: "The name needs 1 to 100 characters." }
@@ -62,6 +76,7 @@ pub fn Fields.html(self, action: Href, refusal: Refusal? = none) -> Html {
   """
     {notice}
     <form method="post" action="{action}" class="design">
+    <input type="hidden" name="revision" value="{@revision else 0}">
     <label>Name <input name="name" value="{@name}" required></label>
     <p>Put each root on a line, or separate them with commas. Write a conjugate pair as
     <code>0.9±0.3j</code> or <code>0.9+-0.3j</code>, or list both of its roots.</p>

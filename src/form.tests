@@ -34,3 +34,13 @@ test "a number out of range is refused" {
     .contains("headroom")
   expect refusal_of(Fields { ..valid(), gain: each("0", "nan", "2e6") }).contains("gain")
 }
+
+test "a design's form gives the same design back" {
+  design = Fields {
+    ..valid(),
+    headroom: each("0", "100", "6.020"),
+    gain: each("", "-1.2345678901234567e-30"),
+  }.design()
+
+  expect Fields.of(design).design() == design
+}

@@ -32,6 +32,7 @@ fn encoded(fields: Fields) -> Text {
     ("word_length", fields.word_length),
     ("headroom", fields.headroom),
     ("gain", fields.gain),
+    ("revision", if fields.revision is some(revision) { "{revision}" } else { "" }),
   ]
 
   pairs.map(((name, value)) => "{name}={value.percent_encode()}").join("&")
@@ -224,5 +225,85 @@ test "an unstable or silent filter can't be downloaded" {
       expect download(path).status() == 409
         and not anonymous().get(path).contains("coefficients.csv")
     }
+  })
+}
+
+test "an edit to any part of the filter shows at once, and a new name computes nothing" {
+  with_server(() => {
+    path = saved(lowpass)
+    var sheets: List<Text> = [download(path).body]
+    edits = [
+      Fields { ..lowpass, poles: "0.8±0.4j, 0.7±0.16j" },
+      Fields { ..lowpass, zeros: "-1, -1, 0.3±0.95j" },
+      Fields { ..lowpass, word_length: "12" },
+      Fields { ..lowpass, gain: "0.01" },
+      Fields { ..lowpass, gain: "0.01", headroom: "12" },  // This one no longer clips.
+    ]
+
+    for revision, fields in edits {
+      expect submit(path, Fields { ..fields, revision }).status() == 303
+      expect computations_in(() => sheets.push(download(path).body)) == 1
+    }
+
+    expect Set.of(sheets).size == 6
+    expect submit(path, Fields { ..edits[4], name: "Renamed", revision: 5 }).status() == 303
+    expect computations_in(() => { expect anonymous().get(path).contains("Renamed") }) == 0
+  })
+}
+
+test "an edit from an older copy is refused, and can then be sent again" {
+  with_server(() => {
+    path = saved(lowpass)
+    form = anonymous().get("{path}/edit")
+    expect form.contains("0.8±0.4j") and form.contains(`name="revision" value="0"`)
+    expect submit(path, Fields { ..lowpass, name: "Ann's", revision: 0 }).status() == 303
+    late = submit(path, Fields { ..lowpass, name: "Bo's", revision: 0 })
+    expect late.status() == 409
+      and late.contains("Bo's")
+      and late.contains(`name="revision" value="1"`)
+    expect submit(path, lowpass).status() == 409
+    expect submit(path, Fields { ..lowpass, poles: "2", revision: 1 }).status() == 400
+    expect anonymous().get(path).contains("Ann's")
+    expect submit(path, Fields { ..lowpass, name: "Bo's", revision: 1 }).status() == 303
+  })
+}
+
+test "of two edits at once, just one is saved" {
+  with_server(() => {
+    path = saved(coarse)
+    statuses = simulate(only: [], () => {
+      tasks.map_index(
+        2,
+        i => submit(path, Fields { ..coarse, name: "Edit {i}", revision: 0 }).status(),
+      )
+    })
+
+    expect statuses.sorted() == [303, 409]
+    expect anonymous().get(path).contains(if statuses[0] == 303 { "Edit 0" } else { "Edit 1" })
+  })
+}
+
+test "whatever fails, a confirmed edit is kept, and the design is never lost" {
+  with_server(() => {
+    path = saved(coarse)
+    reply =
+      simulate(() => submit(path, Fields { ..coarse, name: "Fine", word_length: "9", revision: 0 }))
+    page = anonymous().get(path)
+    is_edited = page.contains("<h1>Fine</h1>") and page.contains("Words of 9 bits")
+    is_as_before = page.contains("<h1>Coarse</h1>") and page.contains("Words of 6 bits")
+    expect is_edited or (is_as_before and reply.end is not :status(303))
+  })
+}
+
+test "a deleted design is gone, though its responses were cached" {
+  with_server(() => {
+    path = saved(lowpass)
+    other = saved(lowpass)
+    expect download(path).status() == 200
+    expect anonymous().post("{path}/delete", "", :form).status() == 303
+    expect download(path).status() == 404 and anonymous().get("{path}/edit").status() == 404
+    expect submit(path, Fields { ..lowpass, revision: 0 }).status() == 404
+    expect anonymous().post("{path}/delete", "", :form).status() == 404
+    expect download(other).status() == 200
   })
 }

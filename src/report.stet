@@ -37,7 +37,7 @@ pub fn overview(id: Str, filter: Filter, found: Analysis) -> Html {
   }
 
   """
-    <nav>{download}</nav>
+    <nav><a href="/designs/{id}/edit">Edit</a> {download}</nav>
     {verdict(filter, built)}
     <p>Words of {filter.word_length} bits, with {filter.word_length - 2} after the binary point.
     The headroom is {filter.headroom} dB. Each stage has a gain of {number(built.stage_gain)}.</p>

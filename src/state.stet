@@ -7,13 +7,23 @@ import ./filter { Filter }
 
 pub type Name = Text where 1 <= it.char_count() <= 100
 
-pub data Design { name: Name, filter: Filter }
+// `revision` counts the edits, so that one made from an older copy can be told apart.
+pub data Design { name: Name, filter: Filter, revision: Int = 0 }
 
 pub type State { pub designs: store.Table<Text, Design> = store.Table() }  // by id
 pub State is store.Tables
 
 pub State is saved_state.Stored {
-  fn rules(_before: State, _after: State, edit _tx: Tx) {}
+  fn rules(before: State, after: State, edit tx: Tx) {
+    is_counted = after.designs.all_changes(before.designs, (_, old_design, new_design) => {
+      was = old_design else return true
+      now = new_design else return true
+      now.revision > was.revision
+    })
+
+    kept_revisions = tx.keeps_rule("every edit raises the revision", is_counted)
+    proved require kept_revisions
+  }
 }
 
 pub const database = saved_state.Database<State>.new()
