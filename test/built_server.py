@@ -1,0 +1,112 @@
+#!/usr/bin/env python3
+"""Drives the built server, and checks its downloads against sums that share none of its code."""
+import cmath, csv, io, itertools, math, os, subprocess, time
+from concurrent.futures import ThreadPoolExecutor
+from urllib.parse import urlencode
+from urllib.request import ProxyHandler, build_opener
+
+URL = os.environ["URL"]
+fetch = build_opener(ProxyHandler({})).open
+
+
+def start():
+    server = subprocess.Popen([os.environ["PROGRAM"]], stdout=subprocess.PIPE)
+    assert server.stdout.readline().startswith(b"ready")
+    return server
+
+
+def stop(server):
+    server.terminate()
+    server.wait(30)
+
+
+def save(poles, zeros, bits, headroom, gain=""):
+    """Takes one root of each conjugate pair, and returns the design's address and page."""
+    def written(roots):
+        return "\n".join(f"{root.real!r}±{abs(root.imag)!r}j" for root in roots)
+
+    form = dict(name="Test", poles=written(poles), zeros=written(zeros), word_length=bits,
+                headroom=headroom, gain=gain)
+    reply = fetch(URL + "/designs", urlencode(form).encode())
+    return reply.url, reply.read().decode()
+
+
+def download(design):
+    return list(csv.DictReader(io.StringIO(fetch(design + "/coefficients.csv").read().decode())))
+
+
+def levels(row, angles):
+    b0, b1, b2, a1, a2 = (int(row[name]) for name in ["b0", "b1", "b2", "a1", "a2"])
+    one = 2 ** int(row["fraction_bits"])
+    points = (cmath.exp(1j * angle) for angle in angles)
+    gains = (abs((b0 * z * z + b1 * z + b2) / (one * z * z + a1 * z + a2)) for z in points)
+    return [20 * math.log10(gain) if gain else -math.inf for gain in gains]
+
+
+def node_peaks(stage_levels):
+    nodes = itertools.accumulate(stage_levels, lambda a, b: [x + y for x, y in zip(a, b)])
+    return [max(node) for node in nodes]
+
+
+def check_peaks(rows, stage_levels):
+    for row, found in zip(rows, node_peaks(stage_levels)):
+        assert found <= float(row["peak_db"]) < found + 0.003, (row, found)
+
+
+def no_ordering_beats_the_reported_one():
+    poles = [cmath.rect(0.97 - 0.02 * i, 0.3 + 0.55 * i) for i in range(5)]
+    zeros = [cmath.rect(1, 0.9 + 0.3 * i) for i in range(5)]
+    design, page = save(poles, zeros, 12, 0, gain=1)
+    rows = download(design)
+
+    # Python's round takes ties to even.
+    expected = [(round(-2 * pole.real * 1024), round(abs(pole) ** 2 * 1024)) for pole in poles]
+    assert sorted((int(row["a1"]), int(row["a2"])) for row in rows) == sorted(expected)
+
+    stage_levels = [levels(row, [math.pi * i / 5000 for i in range(5001)]) for row in rows]
+    check_peaks(rows, stage_levels)
+    lowest = min(max(node_peaks(order)) for order in itertools.permutations(stage_levels))
+    reported = max((row["peak_db"] for row in rows), key=float)
+    assert lowest <= float(reported) < lowest + 0.003, (lowest, reported)
+    assert lowest > 0  # so it doesn't fit
+    assert f"The lowest achievable peak is {reported} dB" in page
+
+
+def largest_design(shift):
+    """Has 16 stages of 32 bits, whose resonances are as narrow as a hundred-millionth."""
+    poles = [cmath.rect(1 - 10 ** -(1 + i * 7 / 15), 0.1 + 0.18 * i + shift) for i in range(16)]
+    return save(poles, [cmath.rect(1, 0.17 + 0.18 * i) for i in range(16)], 32, 60)[0]
+
+
+def the_largest_design_has_true_peaks():
+    began = time.monotonic()
+    design = largest_design(0)
+    print(f"the largest design took {time.monotonic() - began:.2f} s")
+    rows = download(design)
+    assert len(rows) == 16
+    angles = [math.pi * i / 4000 for i in range(4001)]
+    for row in rows:
+        a1, a2 = int(row["a1"]) / 2**30, int(row["a2"]) / 2**30
+        center = math.acos(-a1 / (2 * math.sqrt(a2)))
+        angles += [center + (1 - a2) * i / 100 for i in range(-200, 201)]
+
+    check_peaks(rows, [levels(row, angles) for row in rows])
+    for number in range(1, 17):
+        assert f"stage {number} of 16" in fetch(f"{design}/stages/{number}").read().decode()
+
+    return design
+
+
+server = start()
+try:
+    no_ordering_beats_the_reported_one()
+    design = the_largest_design_has_true_peaks()
+    before = download(design)
+    with ThreadPoolExecutor(8) as pool:
+        assert len(set(pool.map(largest_design, [i / 1000 for i in range(1, 9)]))) == 8
+
+    stop(server)
+    server = start()
+    assert download(design) == before
+finally:
+    stop(server)
