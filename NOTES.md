@@ -15,3 +15,18 @@
 5. If no ordering fits, the page says so and gives the lowest achievable peak. A filter that rounding makes unstable or silent never counts as fitting.
 6. The pages and the download show my design as it's saved now, and never an earlier version.
 7. A design that I saved isn't lost, in a crash or to someone who edited an older copy.
+
+## Other rules
+- A design has 1 to 16 stages, so at most 32 poles and 32 zeros, counting conjugates. The search for the best ordering doubles in cost with each stage.
+- A word has 2 to 32 bits, the headroom is 0 to 1000 dB, and a name has 1 to 100 characters. The gain and a root's parts are within ±1,000,000, and the gain isn't 0. The service keeps up to 100,000 designs.
+- An ideal pole has to be inside the unit circle. A zero may be outside it.
+- A complex root needs its exact conjugate, which is either listed or given by ±.
+- The filter is gain × Π(1 − zero/z) / Π(1 − pole/z), so having fewer zeros than poles adds no delay. One stage takes a negative gain's sign.
+- Real roots are made into pairs with their neighbors along the real axis, from the left, before zeros meet poles. Two pairs are as near as their nearest roots. A stage may have one pole or zero, or none.
+- A peak gain is the rounded filter's largest gain for a steady tone, from the input to that node. A transient can overshoot it.
+- A reported peak is never under the true one, and is less than 0.002 dB over it. The headroom is compared with the reported peak, so a true peak of exactly 0 dB doesn't fit a headroom of 0.
+- The chosen ordering is one with the lowest peak, even when others would fit.
+- The stage that needs more bits first is the one whose pole has the most margin at risk, which the pages define.
+- If rounding makes a stage unstable, or its numerator zero, the stages are shown unordered, with no peaks, and the download gets 409.
+- An edit from an older copy gets 409 and its form back. Saving that again replaces the newer design.
+- The z-plane leaves out a zero that's outside the picture, which grows to hold a radius of up to 4.
