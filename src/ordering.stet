@@ -150,6 +150,8 @@ fn best_last(lowest: [Int], set: StageSet) -> Stage {
 fn best_order(peaks: [Int], lowest: [Int], set: StageSet) -> List<Stage> {
   proved require set < lowest.size and is_solved(peaks, lowest)
 
+  decreases set
+  claim terminates
   claim set_of(result) == set and highest_peak(peaks, result) <= lowest[set]
   claim every stage: Stage {
     result.count_of(stage) == if holds(set, stage) { 1 } else { 0 }
@@ -157,6 +159,8 @@ fn best_order(peaks: [Int], lowest: [Int], set: StageSet) -> List<Stage> {
 
   if set == 0 { return [] }
   last = best_last(lowest, set)
+
+  // allow(deep-input): each call takes a stage out of the set, which has at most 16.
   best_order(peaks, lowest, excluding(set, last)) + [last]
 }
 
