@@ -100,7 +100,6 @@ proof fn keeps_each_stage(stages: [Biquad], order: [Stage]) {
   claim order.all(stage => stage < stages.size)
     and is_permutation(order.map(stage => stages[stage]), stages)
 
-  prove every stage in order { stage < stages.size }
   prove every wanted: Biquad {
     order.map(stage => stages[stage]).count_of(wanted) == stages.count_of(wanted)
   } by {

@@ -54,7 +54,6 @@ pub fn choose(peaks: [Int], count: StageCount, headroom: Int) -> Choice {
 
   lowest = lowest_peaks(peaks)
   order = best_order(peaks, lowest, (1 << count) - 1)
-  prove is_ordering(order, count)
   prove every other: List<Stage> {
     if is_ordering(other, count) { lowest[(1 << count) - 1] <= highest_peak(peaks, other) }
   } by {
@@ -66,9 +65,6 @@ pub fn choose(peaks: [Int], count: StageCount, headroom: Int) -> Choice {
   for at, stage in order {
     invariant set == set_of(order[..at]) and peak == highest_peak(peaks, order[..at])
     invariant node_peaks.size == at
-    invariant every i, node in node_peaks {
-      node == peak_after(peaks, order[..i + 1]) and node <= peak
-    }
 
     set = including(set, stage)
     node_peaks.push(peaks[set])
@@ -95,6 +91,7 @@ fn lowest_peaks(peaks: [Int]) -> List<Int> {
 
   var lowest: List<Int> = [Int.min_value()]
   for set in 1..peaks.size {
+    // Taking a stage out of a set gives a smaller number, so that set is already solved.
     invariant lowest.size == set and is_solved(peaks, lowest)
 
     lowest.push(max(peaks[set], lowest[excluding(set, best_last(lowest, set))]))

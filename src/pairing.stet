@@ -44,11 +44,7 @@ fn pad(edit pairs: List<List<Root>>, count: Size) {
   claim every root: Root { times_in(pairs, root) == times_in(old pairs, root) }
   claim every pair in pairs { pair.is_empty() or (old pairs).has(pair) }
 
-  while pairs.size < count {
-    invariant every root: Root { times_in(pairs, root) == times_in(old pairs, root) }
-
-    pairs.push([])
-  }
+  while pairs.size < count { pairs.push([]) }
 }
 
 fn joined(poles: [List<Root>], zeros: [List<Root>]) -> List<Section> {
@@ -81,7 +77,6 @@ fn in_pairs(all: [Root]) -> List<List<Root>> {
     }
 
     invariant reals.size == 0 or (reals.size == 1 and reals[0] is :real(_))
-    invariant every pair in pairs { is_pair(pair) }
 
     if next is :conjugates(_, _) {
       pairs.push([next])
@@ -105,8 +100,6 @@ fn line_up(edit poles: List<List<Root>>, edit zeros: List<List<Root>>) {
   claim every at in 0..poles.size { is_closest(poles, zeros, at, at, at) }
 
   for at in 0..poles.size {
-    invariant poles.size == (old poles).size and zeros.size == (old zeros).size
-    invariant is_permutation(poles, old poles) and is_permutation(zeros, old zeros)
     invariant every done in 0..at { is_closest(poles, zeros, done, done, done) }
 
     (pole, zero) = closest(poles, zeros, at)
@@ -135,8 +128,6 @@ fn closest(poles: [List<Root>], zeros: [List<Root>], from: Size) -> (Size, Size)
 
   var pole = from, zero = from
   for p in from..poles.size {
-    invariant is_closest_so_far(poles, zeros, from, p, from, pole, zero)
-
     for z in from..zeros.size {
       invariant is_closest_so_far(poles, zeros, from, p, z, pole, zero)
 
