@@ -24,6 +24,10 @@ test "real roots are paired with their neighbors" {
     == ["-0.8 -0.6 / -1 -1", "0.7 0.9 / ", "0.95 / 1 1"]
 }
 
+test "without a tie, nearness alone decides, however lopsided the sections are" {
+  expect paired("0.9, -0.8±0.1j", "-1, 0.95±0.05j") == ["-0.8±0.1j / -1", "0.9 / 0.95±0.05j"]
+}
+
 test "tied, spare and missing roots all find a section" {
   expect paired("0.5±0.5j, 0.5±0.5j", "-1, -1, -1") == ["0.5±0.5j / -1", "0.5±0.5j / -1 -1"]
   expect paired("0.5", "±1j, 1, 1") == [" / 0±1j", "0.5 / 1 1"]
