@@ -4,7 +4,7 @@ import ./biquad { Biquad }
 import ./filter { Decibels, Filter }
 import ./fixed
 import ./ordering { Choice, Stage, StageCount }
-import ./pairing { Section }
+import ./pairing { Section, is_at_one_real_place, order_of }
 import ./response
 import ./roots { Root }
 
@@ -28,6 +28,11 @@ pub fn build(filter: Filter) -> Cascade {
 
   claim every root: Root {
     result.stages.sum(it => it.section.zeros.count_of(root)) == filter.zeros.count_of(root)
+  }
+
+  // A filter such as a Butterworth high-pass never gets a lopsided stage.
+  claim if order_of(filter.poles) == order_of(filter.zeros) and is_at_one_real_place(filter.zeros) {
+    every it in result.stages { order_of(it.section.poles) == order_of(it.section.zeros) }
   }
 
   // Only a filter that still works is ordered, and it only fits if all of its nodes do.

@@ -9,6 +9,13 @@ spec fn is_pair(pair: [Root]) -> Bool {
   pair.size <= 1 or (pair.size == 2 and pair[0] is :real(_) and pair[1] is :real(_))
 }
 
+// How many roots there are, counting conjugates.
+pub spec fn order_of(all: [Root]) -> Int { all.sum(root => root.count()) }
+
+pub spec fn is_at_one_real_place(all: [Root]) -> Bool {
+  every root in all { root is :real(_) and identical(root, all[0]) }
+}
+
 // Gives each zero pair the nearest pole pair. Where two want the same one, the nearer gets it.
 pub fn sections(poles: [Root], zeros: [Root]) -> List<Section> {
   // Every root is in the sections exactly as often as it's in the design.
@@ -30,12 +37,36 @@ pub fn sections(poles: [Root], zeros: [Root]) -> List<Section> {
     }
   }
 
+  // No tie is settled against a balanced match.
+  claim every own in result {
+    every other in result { not is_passed_over(other, own) }
+  }
+
+  // A filter such as a Butterworth high-pass never gets a lopsided section.
+  claim if order_of(poles) == order_of(zeros) and is_at_one_real_place(zeros) {
+    every section in result { order_of(section.poles) == order_of(section.zeros) }
+  }
+
   var pole_pairs = in_pairs(poles), zero_pairs = in_pairs(zeros)
   count = max(pole_pairs.size, zero_pairs.size)
   pad(edit pole_pairs, count)
   pad(edit zero_pairs, count)
   line_up(edit pole_pairs, edit zero_pairs)
   joined(pole_pairs, zero_pairs)
+}
+
+// Whether one section's poles would balance another's zeros, and neither has a match that's nearer,
+// or as near and balanced.
+spec fn is_passed_over(with_poles: Section, with_zeros: Section) -> Bool {
+  apart = gap(with_poles.poles, with_zeros.zeros)
+  order_of(with_poles.poles) == order_of(with_zeros.zeros)
+    and would_give_way(with_poles, apart)
+    and would_give_way(with_zeros, apart)
+}
+
+spec fn would_give_way(section: Section, apart: u64) -> Bool {
+  own = gap(section.poles, section.zeros)
+  apart < own or (apart == own and order_of(section.poles) != order_of(section.zeros))
 }
 
 spec fn times_in(pairs: [List<Root>], root: Root) -> Int { pairs.sum(pair => pair.count_of(root)) }

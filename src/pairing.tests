@@ -38,3 +38,38 @@ test "there are no more sections than the filter's order needs" (poles: [Root], 
   order = max(poles.sum(root => root.count()), zeros.sum(root => root.count()))
   expect sections(poles, zeros).size == order.ceil_div(2)
 }
+
+// On so coarse a grid ties are common, and squared distances are exact.
+type Across = Int where -2 <= it <= 2
+type Up = Int where 0 <= it <= 2
+type Places = List<(Across, Up)> where it.size <= 8
+
+fn on_grid(places: Places) -> List<Root> {
+  places.map(((re, im)) => {
+    if im == 0 { Root.real(F64(re) / 4.0) } else { Root.conjugates(F64(re) / 4.0, F64(im) / 4.0) }
+  })
+}
+
+// Ranks a match by its squared distance, and then by whether it's lopsided. Lower is better.
+fn rank(poles: [Root], zeros: [Root]) -> (F64, Bool) {
+  pole_points = poles.flat_map(pole => pole.points())
+  zero_points = zeros.flat_map(zero => zero.points())
+  squares = pole_points.flat_map(pole => {
+    zero_points.map(zero => (pole.re - zero.re).powi(2) + (pole.im - zero.im).powi(2))
+  })
+
+  (squares.min() else F64.infinity(), pole_points.size != zero_points.size)
+}
+
+test "no poles and zeros would both be better matched with each other" (
+  poles: Places,
+  zeros: Places,
+) {
+  found = sections(on_grid(poles), on_grid(zeros))
+  for one in found {
+    for other in found {
+      best_held = min(rank(one.poles, one.zeros), rank(other.poles, other.zeros))
+      expect best_held <= rank(one.poles, other.zeros)
+    }
+  }
+}
