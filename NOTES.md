@@ -10,11 +10,12 @@
 ## Rules that must always hold
 1. My coefficient is rounded to the nearest value that my word length can hold, with ties to even. One that's too large saturates, and never wraps.
 2. Each of my pole pairs and zero pairs is in exactly one stage, so the stages keep every pole and zero.
-3. A zero pair goes with its nearest pole pair, unless a zero pair that's at least as near has that one.
+3. A zero pair goes with its nearest pole pair, unless a zero pair that's at least as near has that one. My zero is never sent to a farther pole just to even out a stage.
 4. If the page says that my design fits, no node of the rounded filter peaks above my headroom, at any frequency.
 5. If no ordering fits, the page says so and gives the lowest achievable peak. A filter that rounding makes unstable or silent never counts as fitting.
 6. The pages and the download show my design as it's saved now, and never an earlier version.
 7. A design that I saved isn't lost, in a crash or to someone who edited an older copy.
+8. If I have as many zeros as poles, and my zeros are all at one place on the real axis, every stage has as many zeros as poles.
 
 ## Other rules
 - A design has 1 to 16 stages, so at most 32 poles and 32 zeros, counting conjugates. The search for the best ordering doubles in cost with each stage.
@@ -23,6 +24,7 @@
 - A complex root needs its exact conjugate, which is either listed or given by ±.
 - The filter is gain × Π(1 − zero/z) / Π(1 − pole/z), so having fewer zeros than poles adds no delay. One stage takes a negative gain's sign.
 - Real roots are made into pairs with their neighbors along the real axis, from the left, before zeros meet poles. Two pairs are as near as their nearest roots. A stage may have one pole or zero, or none.
+- Among equally near matches that want the same poles or the same zeros, one that gives its stage as many zeros as poles is made first. Distances are compared as floats, with no tolerance, so 0.3 is nearer to 0.1 than to 0.5.
 - A peak gain is the rounded filter's largest gain for a steady tone, from the input to that node. A transient can overshoot it.
 - A reported peak is never under the true one, and is less than 0.002 dB over it. The headroom is compared with the reported peak, so a true peak of exactly 0 dB doesn't fit a headroom of 0.
 - The chosen ordering is one with the lowest peak, even when others would fit.

@@ -38,7 +38,8 @@ A word stands for `word / 2^fraction_bits`, and a stage computes `y[n] = b0 x[n]
 
 - **Rounding.** A value that's measured in the format's steps gets the nearest word, or the even one at a tie. It saturates at the limits and never wraps. Converting a coefficient to steps, and working it out from its roots, are only tested.
 - **No root is lost.** The ordered stages hold every pole and zero exactly as often as the design does. Reading them from the form is only tested.
-- **Pairing.** The pairing gives no section more than two poles or two zeros. A zero pair only misses a nearer pole pair if that one has zeros that are at least as near. Measuring the distance is only tested.
+- **Pairing.** The pairing gives no section more than two poles or two zeros. A zero pair only misses a nearer pole pair if that one has zeros that are at least as near. Poles and zeros that would make a stage with as many of each are only kept apart if one of them has a nearer match, or one that's as near and as even. Measuring the distance is only tested.
+- **No lopsided stage.** If a design has as many zeros as poles, and its zeros are all the same real number, every stage has as many zeros as poles. A mix of 0 and -0 is only tested.
 - **Ordering.** Given the peak gain of each set of stages, no ordering has a lower highest peak than the chosen one. It's said to fit just when all of its nodes are within the headroom, so whenever any ordering can. Computing those peaks, and showing the stages in the chosen order, are only tested.
 - **A broken filter never fits.** A design with a stage that's found to be unstable or silent gets no ordering. Finding that is only tested.
 - **Every edit raises the design's revision.** Refusing an edit from an older one is only tested.

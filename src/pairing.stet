@@ -16,7 +16,8 @@ pub spec fn is_at_one_real_place(all: [Root]) -> Bool {
   every root in all { root is :real(_) and identical(root, all[0]) }
 }
 
-// Gives each zero pair the nearest pole pair. Where two want the same one, the nearer gets it.
+// Gives each zero pair the nearest pole pair. Where two want the same one, the nearer gets it. If
+// they're equally near, a match that's *balanced*, with as many zeros as poles, is made first.
 pub fn sections(poles: [Root], zeros: [Root]) -> List<Section> {
   // Every root is in the sections exactly as often as it's in the design.
   claim every root: Root {
@@ -52,7 +53,20 @@ pub fn sections(poles: [Root], zeros: [Root]) -> List<Section> {
   pad(edit pole_pairs, count)
   pad(edit zero_pairs, count)
   line_up(edit pole_pairs, edit zero_pairs)
-  joined(pole_pairs, zero_pairs)
+  found = joined(pole_pairs, zero_pairs)
+  prove every p in 0..count {
+    every z in 0..count { not is_passed_over(found[p], found[z]) }
+  } by {
+    prove not goes_before(pole_pairs, zero_pairs, p, z, min(p, z), min(p, z))
+  }
+
+  prove if order_of(poles) == order_of(zeros) and is_at_one_real_place(zeros) {
+    every section in found { order_of(section.poles) == order_of(section.zeros) }
+  } by {
+    if zeros.size > 0 { all_balance(found, zeros[0]) }
+  }
+
+  found
 }
 
 // Whether one section's poles would balance another's zeros, and neither has a match that's nearer,
@@ -69,11 +83,37 @@ spec fn would_give_way(section: Section, apart: u64) -> Bool {
   apart < own or (apart == own and order_of(section.poles) != order_of(section.zeros))
 }
 
+// A section that's short of a zero would mean another with one to spare, and those two would swap.
+proof fn all_balance(found: [Section], place: Root) {
+  require every it in found {
+    1 <= order_of(it.poles) <= 2 and 1 <= order_of(it.zeros) <= 2
+  }
+
+  require found.sum(it => order_of(it.poles)) == found.sum(it => order_of(it.zeros))
+  require every it in found {
+    every zero in it.zeros { identical(zero, place) }
+  }
+
+  require every own in found {
+    every other in found { not is_passed_over(other, own) }
+  }
+
+  claim every it in found { order_of(it.poles) == order_of(it.zeros) }
+
+  prove every a in found {
+    every b in found { gap(a.poles, a.zeros) == gap(a.poles, b.zeros) }
+  }
+
+  prove (every it in found { order_of(it.poles) <= order_of(it.zeros) })
+    or (every it in found { order_of(it.poles) >= order_of(it.zeros) })
+}
+
 spec fn times_in(pairs: [List<Root>], root: Root) -> Int { pairs.sum(pair => pair.count_of(root)) }
 
 fn pad(edit pairs: List<List<Root>>, count: Size) {
   claim every root: Root { times_in(pairs, root) == times_in(old pairs, root) }
   claim every pair in pairs { pair.is_empty() or (old pairs).has(pair) }
+  claim if count <= (old pairs).size { identical(pairs, old pairs) }
 
   while pairs.size < count { pairs.push([]) }
 }
@@ -89,7 +129,12 @@ fn joined(poles: [List<Root>], zeros: [List<Root>]) -> List<Section> {
     result.sum(section => section.zeros.count_of(root)) == times_in(zeros, root)
   }
 
-  claim every section in result { poles.has(section.poles) and zeros.has(section.zeros) }
+  claim result.sum(section => order_of(section.poles)) == poles.sum(pair => order_of(pair))
+  claim result.sum(section => order_of(section.zeros)) == zeros.sum(pair => order_of(pair))
+  claim result.size == poles.size
+  claim every at, section in result {
+    identical(section.poles, poles[at]) and identical(section.zeros, zeros[at])
+  }
 
   List.filled_by(poles.size, i => Section { poles: poles[i], zeros: zeros[i] })
 }
@@ -98,7 +143,14 @@ fn joined(poles: [List<Root>], zeros: [List<Root>]) -> List<Section> {
 fn in_pairs(all: [Root]) -> List<List<Root>> {
   claim every root: Root { times_in(result, root) == all.count_of(root) }
 
-  claim every pair in result { is_pair(pair) }
+  claim every pair in result { is_pair(pair) and 1 <= order_of(pair) <= 2 }
+  claim result.sum(pair => order_of(pair)) == order_of(all)
+  claim result.size == (order_of(all) + 1) / 2
+  claim every pair in result {
+    every root in pair {
+      any it in all { identical(it, root) }
+    }
+  }
 
   sorted = all.sorted_by(root => root.upper().re)
   var pairs = List<List<Root>>(), reals = List<Root>()
@@ -107,6 +159,8 @@ fn in_pairs(all: [Root]) -> List<List<Root>> {
       times_in(pairs, root) + reals.count_of(root) == sorted[..at].count_of(root)
     }
 
+    invariant 2 * pairs.size + reals.size == order_of(sorted[..at])
+    invariant every pair in pairs { is_pair(pair) and order_of(pair) == 2 }
     invariant reals.size == 0 or (reals.size == 1 and reals[0] is :real(_))
 
     if next is :conjugates(_, _) {
@@ -122,7 +176,7 @@ fn in_pairs(all: [Root]) -> List<List<Root>> {
   pairs
 }
 
-// Reorders both lists, so that each position has the closest couple of those that are left.
+// Reorders both lists, so that each position has the couple that goes first of those that are left.
 fn line_up(edit poles: List<List<Root>>, edit zeros: List<List<Root>>) {
   require poles.size == zeros.size
 
@@ -139,7 +193,7 @@ fn line_up(edit poles: List<List<Root>>, edit zeros: List<List<Root>>) {
   }
 }
 
-// Whether no couple from position `from` on is closer than this one.
+// Whether no couple from position `from` on goes before this one.
 spec fn is_closest(
   poles: [List<Root>],
   zeros: [List<Root>],
@@ -148,7 +202,7 @@ spec fn is_closest(
   zero: Int,
 ) -> Bool {
   0 <= from <= pole < poles.size and from <= zero < zeros.size and every p in from..poles.size {
-    every z in from..zeros.size { gap(poles[pole], zeros[zero]) <= gap(poles[p], zeros[z]) }
+    every z in from..zeros.size { not goes_before(poles, zeros, p, z, pole, zero) }
   }
 }
 
@@ -162,7 +216,7 @@ fn closest(poles: [List<Root>], zeros: [List<Root>], from: Size) -> (Size, Size)
     for z in from..zeros.size {
       invariant is_closest_so_far(poles, zeros, from, p, z, pole, zero)
 
-      if gap(poles[p], zeros[z]) < gap(poles[pole], zeros[zero]) {
+      if goes_before(poles, zeros, p, z, pole, zero) {
         pole = p
         zero = z
       }
@@ -183,11 +237,32 @@ spec fn is_closest_so_far(
 ) -> Bool {
   0 <= from <= pole < poles.size and from <= zero < zeros.size and every p in from..poles.size {
     every z in from..zeros.size {
-      if p < row or (p == row and z < column) {
-        gap(poles[pole], zeros[zero]) <= gap(poles[p], zeros[z])
-      }
+      if p < row or (p == row and z < column) { not goes_before(poles, zeros, p, z, pole, zero) }
     }
   }
+}
+
+// Whether the couple at `p` and `z` is matched before the one at `pole` and `zero`. Balance only
+// settles a tie between couples that want the same pair, since any others both get their match.
+fn goes_before(
+  poles: [List<Root>],
+  zeros: [List<Root>],
+  p: Size,
+  z: Size,
+  pole: Size,
+  zero: Size,
+) -> Bool {
+  own = gap(poles[p], zeros[z])
+  other = gap(poles[pole], zeros[zero])
+  if own != other { return own < other }
+  are_rivals = p == pole or z == zero
+  are_rivals and is_balanced(poles[p], zeros[z]) and not is_balanced(poles[pole], zeros[zero])
+}
+
+fn is_balanced(poles: [Root], zeros: [Root]) -> Bool {
+  claim result == (order_of(poles) == order_of(zeros))
+
+  poles.sum(pole => pole.count()) == zeros.sum(zero => zero.count())
 }
 
 // The distance between two pairs' nearest roots, as an integer that's ordered in the same way. It's

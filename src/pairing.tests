@@ -28,6 +28,26 @@ test "without a tie, nearness alone decides, however lopsided the sections are" 
   expect paired("0.9, -0.8±0.1j", "-1, 0.95±0.05j") == ["-0.8±0.1j / -1", "0.9 / 0.95±0.05j"]
 }
 
+test "a zero that's nearer by the least amount beats one that would balance the section" {
+  expect paired("0.5, -0.5±0.5j", "0.75, 0.75, 0.7500000000000001")
+    == ["-0.5±0.5j / 0.7500000000000001", "0.5 / 0.75 0.75"]
+}
+
+test "the zero pair that loses a tie takes the nearest poles that are left" {
+  expect paired("-0.5, -0.5, 0.5", "0, 0.5±0.5j") == ["-0.5 -0.5 / 0.5±0.5j", "0.5 / 0"]
+}
+
+test "zeros at 0 and at -0 are at one place" {
+  expect sections(roots.parse("0.1, 0.5±0.5j"), roots.parse(each("0, 0, -0", "-0, -0, 0")))
+    .all(it => is_balanced(it.poles, it.zeros))
+}
+
+// The first section takes a negative gain's sign, so this order shows in the download.
+test "balance doesn't reorder equally near matches that want different pairs" {
+  found = sections(roots.parse("-0.5, -0.25, 0.5±0.5j"), roots.parse("-0.75, 0.5±0.75j"))
+  expect found.map(it => roots.format(it.zeros)) == ["-0.75", "0.5±0.75j"]
+}
+
 test "tied, spare and missing roots all find a section" {
   expect paired("0.5±0.5j, 0.5±0.5j", "-1, -1, -1") == ["0.5±0.5j / -1", "0.5±0.5j / -1 -1"]
   expect paired("0.5", "±1j, 1, 1") == [" / 0±1j", "0.5 / 1 1"]
