@@ -1,11 +1,7 @@
 # Notes
 
 ## Open questions about the spec
-- **Where does the filter's gain come from?** A design lists only poles and zeros, which leave the gain open. So a design may also give a gain, and without one the ideal filter is scaled to peak at 0 dB. Every stage takes an equal share. Scaling each stage by its place in the cascade would make every ordering fit, and leave nothing to choose.
-- **Is the last stage's output an internal node?** It's counted as one, since it clips as the others do. The nodes are the outputs of the stages, as in direct form I.
-- **Where is the binary point?** Coefficients have two integer bits, counting the sign, so they cover -2 up to one step under 2. That's the range of a stable stage's denominator.
-- **What if two zero pairs have the same nearest pole pair?** The nearer one gets it, and the other gets the nearest that's left.
-- **Who may see a design?** The spec names no users, so there are no accounts. Anyone who can reach the service can read and change every design.
+- **May the loser of a tie end up at a farther pole?** It may. With poles `-0.5, -0.5, 0.5` and zeros `0, 0.5±0.5j`, the pole 0.5 is equally near all the zeros and takes the lone one. That leaves the zero pair with the far poles, though the lone zero is just as near to those. So "never sent to a farther pole" in rule 3 is read as: evening out only settles a tie, and never beats a nearer match.
 
 ## Rules that must always hold
 1. My coefficient is rounded to the nearest value that my word length can hold, with ties to even. One that's too large saturates, and never wraps.
@@ -18,6 +14,14 @@
 8. If I have as many zeros as poles, and my zeros are all at one place on the real axis, every stage has as many zeros as poles.
 
 ## Other rules
+The owner has decided these five:
+- A design may give a gain, and without one the ideal filter is scaled to peak at 0 dB. Every stage takes an equal share.
+- The nodes are the outputs of the stages, as in direct form I, and the last stage's output is one of them.
+- Coefficients have two integer bits, counting the sign, so they cover -2 up to one step under 2.
+- If two zero pairs have the same nearest pole pair, the nearer one gets it, and the other gets the nearest that's left.
+- There are no accounts. Anyone who can reach the service can read and change every design.
+
+The rest:
 - A design has 1 to 16 stages, so at most 32 poles and 32 zeros, counting conjugates. The search for the best ordering doubles in cost with each stage.
 - A word has 2 to 32 bits, the headroom is 0 to 1000 dB, and a name has 1 to 100 characters. The gain and a root's parts are within ±1,000,000, and the gain isn't 0. The service keeps up to 100,000 designs.
 - An ideal pole has to be inside the unit circle. A zero may be outside it.
