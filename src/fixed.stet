@@ -8,16 +8,55 @@ pub fn one(bits: WordLength) -> Int { 1 << (bits - 2) }
 
 pub fn value_of(word: Int, bits: WordLength) -> F64 { F64(word) / F64(one(bits)) }
 
+// Whether a format with no limits would round this coefficient to this word. In half steps, the
+// midpoints on either side of a word are whole numbers, and scaling by a power of two is exact.
+pub spec fn is_nearest(word: Int, coefficient: F64, bits: WordLength) -> Bool {
+  halves = coefficient * F64(1 << (bits - 1))
+  if word % 2 == 0 {
+    F64(2 * word - 1) <= halves <= F64(2 * word + 1)
+  } else {
+    F64(2 * word - 1) < halves < F64(2 * word + 1)
+  }
+}
+
+// Whether this word is the format's limit, and the coefficient is beyond it on the same side.
+pub spec fn is_at_limit(word: Int, coefficient: F64, bits: WordLength) -> Bool {
+  halves = coefficient * F64(1 << (bits - 1))
+  (word == (1 << (bits - 1)) - 1 and halves > F64(2 * word))
+    or (word == -(1 << (bits - 1)) and halves < F64(2 * word))
+}
+
+// Whether this is the format's nearest word, with ties to even.
+pub spec fn is_rounding(word: Int, coefficient: F64, bits: WordLength) -> Bool {
+  -(1 << (bits - 1)) <= word < 1 << (bits - 1)
+    and (is_nearest(word, coefficient, bits) or is_at_limit(word, coefficient, bits))
+}
+
 // Rounds a coefficient to the nearest word, with ties to even, and saturates at the format's
 // limits.
 pub fn round(coefficient: F64, bits: WordLength) -> Int {
   claim -(1 << (bits - 1)) <= result < 1 << (bits - 1)
+  claim is_rounding(result, coefficient, bits)
+
+  // Nothing wraps to the other sign.
+  claim if coefficient >= 0.0 { result >= 0 } else { result <= 0 }
 
   nearest_word(in_half_steps(coefficient, bits), 2 * one(bits))
 }
 
 // Whether a format with no limits would round this coefficient to another word.
 pub fn saturates(coefficient: F64, bits: WordLength) -> Bool {
+  claim if not coefficient.is_nan() {
+    result == not is_nearest(round(coefficient, bits), coefficient, bits)
+  }
+
+  claim if result { is_at_limit(round(coefficient, bits), coefficient, bits) }
+
+  // No coefficient moves by more than half a step without a warning.
+  tested claim if not result and not coefficient.is_nan() {
+    (value_of(round(coefficient, bits), bits) - coefficient).abs() <= value_of(1, bits) / 2.0
+  }
+
   halves = in_half_steps(coefficient, bits)
   limit = 2 * one(bits)
   halves >= F64(2 * limit - 1) or halves < F64(-2 * limit - 1)

@@ -33,3 +33,18 @@ test "a word's own value rounds back to it" (word: i32, bits: WordLength) {
 test "a tie just under the lowest word rounds to it without saturating" {
   expect round(-2.125, 4) == -8 and not saturates(-2.125, 4) and saturates(-2.126, 4)
 }
+
+// The claims count in half steps, so this checks that scaling loses nothing, at any word length.
+test "the floats on either side of a tie go to different words" (seed: i32, bits: WordLength) {
+  highest = 2.pow(bits - 1) - 1
+  below = [Int(seed) >> (32 - bits), highest, -highest - 2][each(0..3)]
+  tie = (F64(below) + 0.5).ldexp(2 - bits)
+  for (x, unlimited) in [
+    (tie.nextafter(-4.0), below),
+    (tie, below + below.floor_mod(2)),
+    (tie.nextafter(4.0), below + 1),
+  ] {
+    expect round(x, bits) == unlimited.clamp(-highest - 1, highest)
+    expect saturates(x, bits) == (round(x, bits) != unlimited)
+  }
+}
