@@ -18,10 +18,46 @@ pub data Biquad is Json {
   a2: Coefficient,
 }
 
+// Whether each word is the nearest to its ideal coefficient that a word of this length can be.
+pub spec fn Biquad.is_rounded_to(self, bits: WordLength) -> Bool {
+  @bits == bits
+    and every it in [@b0, @b1, @b2, @a1, @a2] { fixed.is_rounding(it.word, it.ideal, bits) }
+}
+
+// Whether the ideal coefficients are those of the stage's own roots, with this gain.
+pub spec fn Biquad.has_its_roots(self, gain: F64) -> Bool {
+  identical(@b0.ideal, gain)
+    and identical(@b1.ideal, gain * minus_sum(@section.zeros))
+    and identical(@b2.ideal, gain * product(@section.zeros))
+    and identical(@a1.ideal, minus_sum(@section.poles))
+    and identical(@a2.ideal, product(@section.poles))
+}
+
+// Vieta's formulas, where a missing root counts as one at the origin.
+spec fn minus_sum(pair: [Root]) -> F64 {
+  match pair {
+    [:conjugates(re, _)] => -2.0 * re
+    [:real(x), :real(y)] => -(x + y)
+    [:real(x)] => -x
+    else => 0.0
+  }
+}
+
+spec fn product(pair: [Root]) -> F64 {
+  match pair {
+    [:conjugates(re, im)] => re * re + im * im
+    [:real(x), :real(y)] => x * y
+    else => 0.0
+  }
+}
+
 pub fn Biquad.new(take section: Section, gain: F64, bits: WordLength) -> Biquad {
   claim [result.b0, result.b1, result.b2, result.a1, result.a2].all(coefficient => {
     coefficient.word == fixed.round(coefficient.ideal, bits)
   })
+
+  claim identical(result.section, old section)
+  claim result.has_its_roots(gain) and result.is_rounded_to(bits)
 
   (b1, b2) = expand(section.zeros)
   (a1, a2) = expand(section.poles)

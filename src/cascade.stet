@@ -35,6 +35,16 @@ pub fn build(filter: Filter) -> Cascade {
     every it in result.stages { order_of(it.section.poles) == order_of(it.section.zeros) }
   }
 
+  // Each stage's words are its own roots' coefficients, rounded to the design's word length.
+  claim every it in result.stages {
+    it.is_rounded_to(filter.word_length)
+      and (it.has_its_roots(result.stage_gain) or it.has_its_roots(-result.stage_gain))
+  }
+
+  // Just one stage takes a negative gain's sign, since a second would cancel it.
+  claim result.stages.count(it => it.b0.ideal < 0.0)
+    == if filter.gain is some(gain) and gain < 0.0 { 1 } else { 0 }
+
   // Only a filter that still works is ordered, and it only fits if all of its nodes do.
   claim (result.choice is not none)
     == result.stages.all(it => it.is_stable() and not it.is_silent())
@@ -50,8 +60,8 @@ pub fn build(filter: Filter) -> Cascade {
   sections = pairing.sections(filter.poles, filter.zeros)
   count = StageCount.of(sections.size) else panic("a filter has 1 to 16 sections")
   stage_gain = gain_of_each(filter, sections)
-  sign = (filter.gain else 1.0).sign()
-  stages = rounded_stages(sections, stage_gain, sign, filter.word_length)
+  is_inverted = filter.gain is some(gain) and gain < 0.0
+  stages = rounded_stages(sections, stage_gain, is_inverted, filter.word_length)
   if not stages.all(it => it.is_stable() and not it.is_silent()) {
     return Cascade { stages, stage_gain, choice: none }
   }
@@ -73,9 +83,11 @@ fn gain_of_each(filter: Filter, sections: [Section]) -> F64 {
 fn rounded_stages(
   sections: [Section],
   gain: F64,
-  sign: F64,
+  is_inverted: Bool,
   bits: fixed.WordLength,
 ) -> List<Biquad> {
+  require gain > 0.0
+
   claim every root: Root {
     result.sum(it => it.section.poles.count_of(root)) == sections.sum(it => it.poles.count_of(root))
   }
@@ -84,10 +96,27 @@ fn rounded_stages(
     result.sum(it => it.section.zeros.count_of(root)) == sections.sum(it => it.zeros.count_of(root))
   }
 
-  List.filled_by(
+  claim result.size == sections.size
+  claim every at, it in result {
+    identical(it.section, sections[at])
+      and it.is_rounded_to(bits)
+      and it.has_its_roots(if at == 0 and is_inverted { -gain } else { gain })
+  }
+
+  claim result.count(it => it.b0.ideal < 0.0)
+    == if is_inverted and sections.size > 0 { 1 } else { 0 }
+
+  stages = List.filled_by(
     sections.size,
-    i => Biquad(sections[i], if i == 0 { sign * gain } else { gain }, bits),
+    i => Biquad(sections[i], if i == 0 and is_inverted { -gain } else { gain }, bits),
   )
+
+  if sections.size > 0 {
+    prove stages[1..].count(it => it.b0.ideal < 0.0) == 0
+    prove stages[..1].count(it => it.b0.ideal < 0.0) == if is_inverted { 1 } else { 0 }
+  }
+
+  stages
 }
 
 fn arranged(stages: [Biquad], order: [Stage]) -> List<Biquad> {

@@ -110,3 +110,52 @@ test "any filter is built" (
 
   expect cascade.stages.size == 3 and json.decode<Cascade>(json.encode(cascade)) == cascade
 }
+
+// Roots on a grid of eighths. One with no imaginary part is real, and ties are common.
+type Across = Int where -5 <= it <= 5
+type Up = Int where 0 <= it <= 2
+type Places = List<(Across, Up)> where it.size <= 4
+
+fn on_grid(places: Places, scale: F64) -> List<Root> {
+  places.map(((across, up)) => {
+    re = scale * F64(across) / 8.0
+    if up == 0 { Root.real(re) } else { Root.conjugates(re, scale * F64(up) * 3.0 / 8.0) }
+  })
+}
+
+// The product of 1 - root / z, at a real z.
+fn factors_at(all: [Root], z: F64) -> F64 {
+  var product = 1.0
+  for root in all {
+    product *= match root {
+      :real(x) => 1.0 - x / z
+      :conjugates(re, im) => (1.0 - re / z).powi(2) + (im / z).powi(2)
+    }
+  }
+
+  product
+}
+
+test "the stages multiply out to the filter that was designed" (poles: Places, zeros: Places) {
+  if poles.is_empty() and zeros.is_empty() { return }
+  gain = each(0.3, -0.3)
+  designed = Filter {
+    poles: on_grid(poles, 1.0),
+    zeros: on_grid(zeros, 1.5),
+    word_length: 12,
+    headroom: 6,
+    gain,
+  }
+
+  stages = build(designed).stages
+  for z in [2.0, -2.0, 3.0] {
+    var product = 1.0
+    for it in stages {
+      product *= (it.b0.ideal * z * z + it.b1.ideal * z + it.b2.ideal)
+        / (z * z + it.a1.ideal * z + it.a2.ideal)
+    }
+
+    expected = gain * factors_at(designed.zeros, z) / factors_at(designed.poles, z)
+    expect (product / expected).is_near(1.0, 1e-12)
+  }
+}
