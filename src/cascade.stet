@@ -4,7 +4,7 @@ import ./biquad { Biquad }
 import ./filter { Decibels, Filter }
 import ./fixed
 import ./ordering { Choice, Stage, StageCount }
-import ./pairing { Section, is_at_one_real_place, order_of }
+import ./pairing { Section, is_at_one_real_place, is_pair, order_of }
 import ./response
 import ./roots { Root }
 
@@ -28,6 +28,19 @@ pub fn build(filter: Filter) -> Cascade {
 
   claim every root: Root {
     result.stages.sum(it => it.section.zeros.count_of(root)) == filter.zeros.count_of(root)
+  }
+
+  // There are no more stages than the filter's order needs, and none is over second order.
+  claim result.stages.size == (max(order_of(filter.poles), order_of(filter.zeros)) + 1) / 2
+  claim every it in result.stages { is_pair(it.section.poles) and is_pair(it.section.zeros) }
+
+  // Zeros are with the nearest poles that they could have, and no tie goes against an even stage.
+  claim every own in result.stages {
+    every other in result.stages { not pairing.misses_nearer_poles(own.section, other.section) }
+  }
+
+  claim every own in result.stages {
+    every other in result.stages { not pairing.is_passed_over(other.section, own.section) }
   }
 
   // A filter such as a Butterworth high-pass never gets a lopsided stage.

@@ -5,7 +5,7 @@ import ./roots { Root }
 // Each list is a *pair*: a conjugate pair, or up to two real roots.
 pub data Section is Json { poles: List<Root>, zeros: List<Root> }
 
-spec fn is_pair(pair: [Root]) -> Bool {
+pub spec fn is_pair(pair: [Root]) -> Bool {
   pair.size <= 1 or (pair.size == 2 and pair[0] is :real(_) and pair[1] is :real(_))
 }
 
@@ -30,12 +30,11 @@ pub fn sections(poles: [Root], zeros: [Root]) -> List<Section> {
 
   claim every section in result { is_pair(section.poles) and is_pair(section.zeros) }
 
-  // If another section's poles are nearer to a zero pair, their own zeros are at least as near.
+  claim result.size == (max(order_of(poles), order_of(zeros)) + 1) / 2
+
+  // No zero pair misses a nearer pole pair that it could have had.
   claim every own in result {
-    every other in result {
-      gap(own.poles, own.zeros) <= gap(other.poles, own.zeros)
-        or gap(other.poles, other.zeros) <= gap(other.poles, own.zeros)
-    }
+    every other in result { not misses_nearer_poles(own, other) }
   }
 
   // No tie is settled against a balanced match.
@@ -69,9 +68,16 @@ pub fn sections(poles: [Root], zeros: [Root]) -> List<Section> {
   found
 }
 
+// Whether another section's poles are nearer to these zeros, both than the poles that these have
+// and than they are to their own zeros.
+pub spec fn misses_nearer_poles(own: Section, other: Section) -> Bool {
+  apart = gap(other.poles, own.zeros)
+  apart < gap(own.poles, own.zeros) and apart < gap(other.poles, other.zeros)
+}
+
 // Whether one section's poles would balance another's zeros, and neither has a match that's nearer,
 // or as near and balanced.
-spec fn is_passed_over(with_poles: Section, with_zeros: Section) -> Bool {
+pub spec fn is_passed_over(with_poles: Section, with_zeros: Section) -> Bool {
   apart = gap(with_poles.poles, with_zeros.zeros)
   order_of(with_poles.poles) == order_of(with_zeros.zeros)
     and would_give_way(with_poles, apart)
@@ -102,10 +108,20 @@ proof fn all_balance(found: [Section], place: Root) {
 
   prove every a in found {
     every b in found { gap(a.poles, a.zeros) == gap(a.poles, b.zeros) }
+  } by {
+    is_no_farther(a.poles, a.zeros, b.zeros, place)
+    is_no_farther(a.poles, b.zeros, a.zeros, place)
   }
 
   prove (every it in found { order_of(it.poles) <= order_of(it.zeros) })
     or (every it in found { order_of(it.poles) >= order_of(it.zeros) })
+}
+
+proof fn is_no_farther(poles: [Root], zeros: [Root], others: [Root], place: Root) {
+  require zeros.size > 0 and identical(zeros[0], place)
+  require every zero in others { identical(zero, place) }
+
+  claim gap(poles, zeros) <= gap(poles, others)
 }
 
 spec fn times_in(pairs: [List<Root>], root: Root) -> Int { pairs.sum(pair => pair.count_of(root)) }
@@ -268,10 +284,21 @@ fn is_balanced(poles: [Root], zeros: [Root]) -> Bool {
 // The distance between two pairs' nearest roots, as an integer that's ordered in the same way. It's
 // infinite for an empty pair, so a zero only goes without a pole when none is left.
 fn gap(poles: [Root], zeros: [Root]) -> u64 {
-  var nearest = F64.infinity()
-  for pole in poles {
-    for zero in zeros { nearest = min(nearest, pole.upper().distance(zero.upper())) }
+  claim result <= F64.infinity().ordered_bits()
+  claim every pole in poles {
+    every zero in zeros { result <= pole.upper().distance(zero.upper()).ordered_bits() }
   }
 
-  nearest.ordered_bits()
+  claim result == F64.infinity().ordered_bits() or any pole in poles {
+    any zero in zeros { result == pole.upper().distance(zero.upper()).ordered_bits() }
+  }
+
+  var nearest = F64.infinity().ordered_bits()
+  for pole in poles {
+    for zero in zeros {
+      nearest = min(nearest, pole.upper().distance(zero.upper()).ordered_bits())
+    }
+  }
+
+  nearest
 }

@@ -81,6 +81,12 @@ fn rank(poles: [Root], zeros: [Root]) -> (F64, Bool) {
   (squares.min() else F64.infinity(), pole_points.size != zero_points.size)
 }
 
+test "pairs are as far apart as their nearest roots, in a straight line" {
+  expect gap(roots.parse("-0.5, 0.125"), [:conjugates(0.5, each(0.5, -0.5))])
+    == 0.625.ordered_bits()
+  expect gap(roots.parse("0.5±0.25j"), roots.parse("0.5±1j")) == 0.75.ordered_bits()
+}
+
 test "no poles and zeros would both be better matched with each other" (
   poles: Places,
   zeros: Places,
