@@ -7,7 +7,7 @@ import json { Json }
 
 pub type StageCount = Int where 1 <= it <= 16
 pub type Stage = Int where 0 <= it < 16
-type StageSet = Int where 0 <= it < 1 << 16
+pub type StageSet = Int where 0 <= it < 1 << 16
 
 // `node_peaks[i]` is the peak at the output of `order[i]`, and `peak` is the highest of those.
 pub data Choice is Json { order: List<Stage>, node_peaks: List<Int>, peak: Int, fits: Bool }
@@ -18,7 +18,7 @@ pub spec fn is_ordering(order: [Stage], count: Int) -> Bool {
   }
 }
 
-spec fn set_of(stages: [Stage]) -> StageSet {
+pub spec fn set_of(stages: [Stage]) -> StageSet {
   last = stages.last() else return 0
   including(set_of(stages[..stages.size - 1]), last)
 }
@@ -74,7 +74,7 @@ pub fn choose(peaks: [Int], count: StageCount, headroom: Int) -> Choice {
   Choice { order, node_peaks, peak, fits: peak <= headroom }
 }
 
-fn holds(set: StageSet, stage: Stage) -> Bool { ((set >> stage) & 1) == 1 }
+pub fn holds(set: StageSet, stage: Stage) -> Bool { ((set >> stage) & 1) == 1 }
 fn including(set: StageSet, stage: Stage) -> StageSet { set | (1 << stage) }
 
 fn excluding(set: StageSet, stage: Stage) -> StageSet {
@@ -190,7 +190,7 @@ proof fn has_every_stage(order: [Stage], count: StageCount) {
   holds_its_stages(order)
 }
 
-proof fn holds_its_stages(stages: [Stage]) {
+pub proof fn holds_its_stages(stages: [Stage]) {
   claim every stage: Stage { holds(set_of(stages), stage) == (stages.count_of(stage) > 0) }
 
   if stages.size > 0 { holds_its_stages(stages[..stages.size - 1]) }

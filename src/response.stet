@@ -5,9 +5,12 @@
 // inequality for rational functions (Borwein and Erdélyi), a magnitude is at least cos(d) of its
 // peak wherever that phase is within d of the peak's. This holds for the product of any of the
 // stages.
+part proofs/response
+
 import math { pi }
 import ./biquad { Biquad }
 import ./fixed
+import ./ordering { Stage, StageSet, set_of }
 import ./pairing { Section }
 import ./roots { Root }
 
@@ -117,28 +120,118 @@ pub fn peak(stages: [Transfer]) -> F64 {
   levels.max() else panic("there's always a frequency")
 }
 
+// The peak gain of these members of the stages in series, in whatever order they run.
+pub spec fn peak_of(stages: [Transfer], members: [Stage]) -> Int {
+  reported(highest_level(stages, members, frequencies(stages, peak_step)))
+}
+
+spec fn highest_level(stages: [Transfer], members: [Stage], samples: [F64]) -> F64 {
+  last = samples.last() else return -F64.infinity()
+  higher(
+    level_of(stages, members, last),
+    highest_level(stages, members, samples[..samples.size - 1]),
+  )
+}
+
+spec fn level_of(stages: [Transfer], members: [Stage], frequency: F64) -> F64 {
+  last = stages.last() else return 0.0
+  before = level_of(stages[..stages.size - 1], members, frequency)
+  if members.any(it => it == stages.size - 1) { before + last.level(frequency) } else { before }
+}
+
+spec fn higher(level: F64, peak: F64) -> F64 {
+  if level > peak { level } else { peak }
+}
+
 // Returns the peak gain of every set of the stages, where a set has a bit for each. A peak is in
 // thousandths of a dB. It's never under the true one, and less than 0.002 dB over it.
 pub fn peaks_of_sets(stages: [Transfer]) -> List<Int> {
-  var levels = List.filled(1 << stages.size, 0.0)
-  var peaks = List.filled(levels.size, -F64.infinity())
-  peaks[0] = 0.0
-  for frequency in frequencies(stages, peak_step) {
-    for index, stage in stages {
-      own = stage.level(frequency)
-      first = 1 << index
-      add_stage(own, levels[..first], edit levels[first..2 * first], edit peaks[first..2 * first])
+  require stages.size <= 16
+
+  claim result.size == 1 << stages.size
+  claim every members: List<Stage> {
+    if members.size > 0 and members.all(it => it < stages.size) {
+      result.get(set_of(members)) == peak_of(stages, members)
     }
   }
 
-  peaks.map(sampled => {
-    ((sampled + sampling_error_db) * 1000.0).ceil().to_int() else panic("no stage is silent")
-  })
+  samples = frequencies(stages, peak_step)
+  peaks = sampled_peaks(stages, samples).map(sampled => reported(sampled))
+  prove every members: List<Stage> {
+    if members.size > 0 and members.all(it => it < stages.size) {
+      peaks.get(set_of(members)) == peak_of(stages, members)
+    }
+  } by {
+    set_is_its_members(stages, members, samples)
+  }
+
+  peaks
+}
+
+// Rounds a sampled peak up, past any true one that could lie between the samples.
+fn reported(sampled: F64) -> Int {
+  ((sampled + sampling_error_db) * 1000.0).ceil().to_int() else panic("no stage is silent")
+}
+
+fn sampled_peaks(stages: [Transfer], samples: [F64]) -> List<F64> {
+  require stages.size <= 16
+
+  claim result.size == 1 << stages.size
+  claim every set in 1..result.size { identical(result[set], highest_of_set(stages, set, samples)) }
+
+  var levels = List.filled(1 << stages.size, 0.0)
+  var peaks = List.filled(levels.size, -F64.infinity())
+  peaks[0] = 0.0
+  for at, frequency in samples {
+    invariant levels.size == 1 << stages.size and peaks.size == levels.size
+    invariant identical(levels[0], 0.0)
+    invariant every set in 1..peaks.size {
+      identical(peaks[set], highest_of_set(stages, set, samples[..at]))
+    }
+
+    add_sample(stages, frequency, edit levels, edit peaks)
+  }
+
+  peaks
+}
+
+// Raises each set's peak to its level at this frequency. `levels` is only room to work in.
+fn add_sample(stages: [Transfer], frequency: F64, edit levels: [F64], edit peaks: [F64]) {
+  require stages.size <= 16, levels.size == 1 << stages.size, peaks.size == levels.size
+  proved require identical(levels[0], 0.0)
+
+  claim identical(levels[0], 0.0)
+  claim every set in 1..peaks.size {
+    identical(peaks[set], higher(level_of_set(stages, set, frequency), (old peaks)[set]))
+  }
+
+  for index, stage in stages {
+    invariant identical(levels[0], 0.0)
+    invariant every set in 0..1 << index {
+      identical(levels[set], level_of_set(stages[..index], set, frequency))
+    }
+
+    invariant every set in 1..peaks.size {
+      identical(
+        peaks[set],
+        if set < 1 << index { higher(levels[set], (old peaks)[set]) } else { (old peaks)[set] },
+      )
+    }
+
+    own = stage.level(frequency)
+    first = 1 << index
+    add_stage(own, levels[..first], edit levels[first..2 * first], edit peaks[first..2 * first])
+  }
 }
 
 // Extends each set of the earlier stages by one whose level is `own`.
 fn add_stage(own: F64, earlier: [F64], edit levels: [F64], edit peaks: [F64]) {
   require levels.size == earlier.size, peaks.size == earlier.size
+
+  claim every set, before in earlier {
+    identical(levels[set], before + own)
+      and identical(peaks[set], higher(before + own, (old peaks)[set]))
+  }
 
   for set, before in earlier {
     level = before + own
