@@ -1,11 +1,11 @@
 // Turns a filter into rounded stages, in the order that they should run.
 import json { Json }
 import ./biquad { Biquad }
-import ./filter { Decibels, Filter }
+import ./filter { Decibels, Filter, Headroom }
 import ./fixed
-import ./ordering { Choice, Stage, StageCount }
+import ./ordering { Choice, Stage, StageCount, is_ordering }
 import ./pairing { Section, is_at_one_real_place, is_pair, order_of }
-import ./response
+import ./response { Transfer, peak_of }
 import ./roots { Root }
 
 pub data Cascade is Json {
@@ -70,18 +70,86 @@ pub fn build(filter: Filter) -> Cascade {
       }
   }
 
+  // The stages run in the chosen order, and each node's peak is that of the stages up to it.
+  spec paired = unordered(filter).stages
+  claim if result.choice is some(choice) {
+    is_ordering(choice.order, paired.size) and is_arranged(result.stages, paired, choice.order)
+  }
+
+  claim if result.choice is some(choice) {
+    every at, peak in choice.node_peaks {
+      peak == peak_of(transfers(paired), choice.order[..at + 1])
+    }
+  }
+
+  // The reported peak is the highest node's, and every ordering has a node that's at least as high.
+  claim if result.choice is some(choice) {
+    choice.node_peaks.has(choice.peak) and choice.node_peaks.all(peak => peak <= choice.peak)
+  }
+
+  claim if result.choice is some(choice) {
+    every other: List<Stage> {
+      if is_ordering(other, paired.size) {
+        any at in 0..other.size { peak_of(transfers(paired), other[..at + 1]) >= choice.peak }
+      }
+    }
+  }
+
+  found = unordered(filter)
+  if not found.stages.all(it => it.is_stable() and not it.is_silent()) { return found }
+  choice = best_choice(transfers(found.stages), filter.headroom)
+  Cascade { ..found, stages: arranged(found.stages, choice.order), choice }
+}
+
+// Has the stages in the order that they were paired, which is how a choice numbers them.
+fn unordered(filter: Filter) -> Cascade {
   sections = pairing.sections(filter.poles, filter.zeros)
-  count = StageCount.of(sections.size) else panic("a filter has 1 to 16 sections")
   stage_gain = gain_of_each(filter, sections)
   is_inverted = filter.gain is some(gain) and gain < 0.0
   stages = rounded_stages(sections, stage_gain, is_inverted, filter.word_length)
-  if not stages.all(it => it.is_stable() and not it.is_silent()) {
-    return Cascade { stages, stage_gain, choice: none }
+  Cascade { stages, stage_gain, choice: none }
+}
+
+fn transfers(stages: [Biquad]) -> List<Transfer> { stages.map(stage => response.rounded(stage)) }
+
+fn best_choice(stages: [Transfer], headroom: Headroom) -> Choice {
+  claim stages.size <= 16 and is_ordering(result.order, stages.size)
+  claim result.order.size == stages.size and result.node_peaks.size == stages.size
+  claim every at, peak in result.node_peaks { peak == peak_of(stages, result.order[..at + 1]) }
+  claim result.node_peaks.has(result.peak) and result.node_peaks.all(peak => peak <= result.peak)
+  claim result.fits == (result.peak <= headroom.units)
+  claim every other: List<Stage> {
+    if is_ordering(other, stages.size) {
+      any at in 0..other.size { peak_of(stages, other[..at + 1]) >= result.peak }
+    }
   }
 
-  peaks = response.peaks_of_sets(stages.map(stage => response.rounded(stage)))
-  choice = ordering.choose(peaks, count, filter.headroom.units)
-  Cascade { stages: arranged(stages, choice.order), stage_gain, choice }
+  count = StageCount.of(stages.size) else panic("a filter has 1 to 16 sections")
+  peaks = response.peaks_of_sets(stages)
+  choice = ordering.choose(peaks, count, headroom.units)
+  proof ordering.has_each_once(choice.order, count)
+  prove every at, peak in choice.node_peaks { peak == peak_of(stages, choice.order[..at + 1]) } by {
+    prove choice.order[..at + 1].all(it => it < stages.size)
+    prove peaks.get(ordering.set_of(choice.order[..at + 1]))
+      == peak_of(stages, choice.order[..at + 1])
+  }
+
+  prove every other: List<Stage> {
+    if is_ordering(other, stages.size) {
+      any at in 0..other.size { peak_of(stages, other[..at + 1]) >= choice.peak }
+    }
+  } by {
+    ordering.has_each_once(other, count)
+    prove choice.peak <= ordering.highest_peak(peaks, other)
+    prove every at in 0..other.size {
+      ordering.peak_after(peaks, other[..at + 1]) == peak_of(stages, other[..at + 1])
+    } by {
+      prove other[..at + 1].all(it => it < stages.size)
+      prove peaks.get(ordering.set_of(other[..at + 1])) == peak_of(stages, other[..at + 1])
+    }
+  }
+
+  choice
 }
 
 // The shares are equal, so a stage's coefficients don't depend on where it's put.
@@ -132,17 +200,23 @@ fn rounded_stages(
   stages
 }
 
+spec fn is_arranged(placed: [Biquad], stages: [Biquad], order: [Stage]) -> Bool {
+  placed.size == order.size
+    and every at, stage in order { stage < stages.size and identical(placed[at], stages[stage]) }
+}
+
 fn arranged(stages: [Biquad], order: [Stage]) -> List<Biquad> {
-  proved require stages.size <= 16 and ordering.is_ordering(order, stages.size)
+  proved require stages.size <= 16 and is_ordering(order, stages.size)
 
   claim is_permutation(result, stages)
+  claim is_arranged(result, stages, order)
 
   proof keeps_each_stage(stages, order)
   order.map(stage => stages[stage])
 }
 
 proof fn keeps_each_stage(stages: [Biquad], order: [Stage]) {
-  require stages.size <= 16, ordering.is_ordering(order, stages.size)
+  require stages.size <= 16, is_ordering(order, stages.size)
 
   claim order.all(stage => stage < stages.size)
     and is_permutation(order.map(stage => stages[stage]), stages)
@@ -156,7 +230,7 @@ proof fn keeps_each_stage(stages: [Biquad], order: [Stage]) {
 
 // The order picks `wanted` from the first `limit` stages as often as it's among them.
 proof fn counts_match(stages: [Biquad], order: [Stage], wanted: Biquad, limit: Int) {
-  require 0 <= limit <= stages.size <= 16, ordering.is_ordering(order, stages.size)
+  require 0 <= limit <= stages.size <= 16, is_ordering(order, stages.size)
 
   claim picks(stages, order, wanted, limit) == stages[..limit].count_of(wanted)
 

@@ -159,3 +159,37 @@ test "the stages multiply out to the filter that was designed" (poles: Places, z
     expect (product / expected).is_near(1.0, 1e-12)
   }
 }
+
+// The textbook gain of one stage, straight from its words.
+fn gain_at(stage: Biquad, angle: F64) -> F64 {
+  [above, below] = [
+    [stage.b0.word, stage.b1.word, stage.b2.word],
+    [2.pow(stage.bits - 2), stage.a1.word, stage.a2.word],
+  ].map(c => (F64(c[0] + c[2]) * angle.cos() + F64(c[1])).hypot(F64(c[0] - c[2]) * angle.sin()))
+    else panic("there are two")
+
+  above / below
+}
+
+test "no tone is louder at a node than its reported peak, at any word length" (
+  poles: Places,
+  zeros: Places,
+  word_length: WordLength,
+) {
+  if poles.is_empty() and zeros.is_empty() { return }
+  cascade = build(Filter {
+    poles: on_grid(poles, 1.0),
+    zeros: on_grid(zeros, 1.5),
+    word_length,
+    headroom: 6,
+  })
+
+  choice = cascade.choice else return
+  for i in 0..=200 {
+    var gain = 1.0
+    for node, stage in cascade.stages {
+      gain *= gain_at(stage, pi * F64(i) / 200.0)
+      expect 20.0 * gain.log10() <= F64(choice.node_peaks[node]) / 1000.0
+    }
+  }
+}

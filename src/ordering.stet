@@ -23,9 +23,13 @@ pub spec fn set_of(stages: [Stage]) -> StageSet {
   including(set_of(stages[..stages.size - 1]), last)
 }
 
-spec fn peak_after(peaks: [Int], stages: [Stage]) -> Int { peaks.get(set_of(stages)) else 0 }
+pub spec fn peak_after(peaks: [Int], stages: [Stage]) -> Int { peaks.get(set_of(stages)) else 0 }
 
-spec fn highest_peak(peaks: [Int], order: [Stage]) -> Int {
+pub spec fn highest_peak(peaks: [Int], order: [Stage]) -> Int {
+  claim every at in 0..order.size { peak_after(peaks, order[..at + 1]) <= result }
+  claim result == Int.min_value()
+    or any at in 0..order.size { peak_after(peaks, order[..at + 1]) == result }
+
   if order.size == 0 { return Int.min_value() }
   max(highest_peak(peaks, order[..order.size - 1]), peak_after(peaks, order))
 }
@@ -42,6 +46,8 @@ pub fn choose(peaks: [Int], count: StageCount, headroom: Int) -> Choice {
   claim every other: List<Stage> {
     if is_ordering(other, count) { result.peak <= highest_peak(peaks, other) }
   }
+
+  claim result.fits == (result.peak <= headroom)
 
   // It never claims success while a node clips, and never gives up on a design that could fit.
   claim if result.fits {
@@ -194,4 +200,24 @@ pub proof fn holds_its_stages(stages: [Stage]) {
   claim every stage: Stage { holds(set_of(stages), stage) == (stages.count_of(stage) > 0) }
 
   if stages.size > 0 { holds_its_stages(stages[..stages.size - 1]) }
+}
+
+pub proof fn has_each_once(order: [Stage], count: StageCount) {
+  require is_ordering(order, count)
+
+  claim order.size == count and order.all(stage => stage < count)
+
+  counts_up_to(order, count, 16)
+}
+
+proof fn counts_up_to(order: [Stage], count: StageCount, limit: Int) {
+  require is_ordering(order, count), 0 <= limit <= 16
+
+  claim order.count(stage => stage < limit) == min(limit, count)
+
+  if limit > 0 {
+    counts_up_to(order, count, limit - 1)
+    prove order.count(stage => stage < limit)
+      == order.count(stage => stage < limit - 1) + order.count_of(limit - 1)
+  }
 }
