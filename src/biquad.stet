@@ -91,7 +91,14 @@ pub fn Biquad.coefficients(self) -> List<(Text, Coefficient)> {
   [("b0", @b0), ("b1", @b1), ("b2", @b2), ("a1", @a1), ("a2", @a2)]
 }
 
+// Whether every word is the one that a format with no limits would give.
+pub spec fn Biquad.is_within_format(self) -> Bool {
+  every it in [@b0, @b1, @b2, @a1, @a2] { fixed.is_nearest(it.word, it.ideal, @bits) }
+}
+
 pub fn Biquad.saturated(self) -> List<Text> {
+  claim if @is_rounded_to(@bits) { result.is_empty() == @is_within_format() }
+
   @coefficients().filter(((_, it)) => fixed.saturates(it.ideal, @bits)).map(((name, _)) => name)
 }
 

@@ -52,6 +52,10 @@ pub fn saturates(coefficient: F64, bits: WordLength) -> Bool {
 
   claim if result { is_at_limit(round(coefficient, bits), coefficient, bits) }
 
+  claim every word: Int {
+    if is_rounding(word, coefficient, bits) { result == not is_nearest(word, coefficient, bits) }
+  }
+
   // No coefficient moves by more than half a step without a warning.
   tested claim if not result and not coefficient.is_nan() {
     (value_of(round(coefficient, bits), bits) - coefficient).abs() <= value_of(1, bits) / 2.0
