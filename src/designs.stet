@@ -6,7 +6,7 @@ import server/rules
 import server/verbs { Verbs }
 import ./form { Fields, Refusal }
 import ./layout
-import ./state { Design, database }
+import ./state { database }
 
 const designs_per_page = 100
 const max_designs = 100_000
@@ -56,7 +56,7 @@ fn create(_: Anyone<NoLimit>, request: Request, fields: Fields) -> Response {
     }
 
     id = tx.new_id()
-    state.designs.insert(id, design)
+    state.add(id, design)
     http.redirect("/designs/{id}")
   })
 }
@@ -82,21 +82,21 @@ fn edit_page(status: u16, id: Str, fields: Fields, refusal: Refusal?) -> Respons
 fn update(_: Anyone<NoLimit>, request: Request, id: Str, fields: Fields) -> Response {
   edited = fields.design() catch refusal { return edit_page(400, id, fields, refusal) }
   database.write(request, rules.no_caller(), (state, _) => {
-    current = error.found(state.designs.get(id)).revision
-    if fields.revision != current {
-      message = "Someone has saved this design since you opened it. Save again to replace theirs."
-      return edit_page(409, id, Fields { ..fields, revision: current }, Refusal { message })
+    match state.save_edit(id, edited, fields.revision) {
+      :saved => http.redirect("/designs/{id}")
+      :missing => fail error.not_found()
+      :outdated(current) => {
+        message = "Someone has saved this design since you opened it. Save again to replace theirs."
+        edit_page(409, id, Fields { ..fields, revision: current }, Refusal { message })
+      }
     }
-
-    state.designs.put(id, Design { ..edited, revision: current + 1 })
-    http.redirect("/designs/{id}")
   })
 }
 
 fn delete(_: Anyone<NoLimit>, request: Request, id: Str) -> Response {
   database.write(request, rules.no_caller(), (state, _) => {
     if not state.designs.has(id) { fail error.not_found() }
-    state.designs.remove(id)
+    state.delete(id)
     http.redirect("/")
   })
 }

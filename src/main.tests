@@ -385,3 +385,34 @@ test "a zero stays with its nearest pole, though a farther one would even out th
     expect words_of(path) == ["32,0,0,-16,0", "32,-32,0,-96,40"]
   })
 }
+
+// Otherwise mending the mistake and saving again would replace the newer design unasked.
+test "an older copy that's refused for a mistake is still an older copy" {
+  with_server(() => {
+    path = saved(lowpass)
+    for revision in 0..2 {
+      expect submit(path, Fields { ..coarse, revision }).status() == 303
+    }
+
+    refused = submit(path, Fields { ..lowpass, poles: "2", revision: 1 })
+    expect refused.status() == 400 and refused.contains(`name="revision" value="1"`)
+    expect anonymous().get("{path}/edit").contains(`name="revision" value="2"`)
+  })
+}
+
+test "whatever fails, a confirmed new design is kept, and a deletion takes no other" {
+  with_server(() => {
+    kept = saved(loud)
+    doomed = saved(loud)
+    (added, deleted) = simulate(() => {
+      (submit("/designs", coarse), anonymous().post("{doomed}/delete", "", :form))
+    })
+
+    expect anonymous().get(kept).contains("12.042 dB")
+    if added.end is :status(303) {
+      expect anonymous().get(added.header("location")).contains("<h1>Coarse</h1>")
+    }
+
+    if deleted.end is :status(303) { expect anonymous().get(doomed).status() == 404 }
+  })
+}

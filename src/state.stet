@@ -10,7 +10,8 @@ pub type Name = Text where 1 <= it.char_count() <= 100
 // `revision` counts the edits, so that one made from an older copy can be told apart.
 pub data Design { name: Name, filter: Filter, revision: Int = 0 }
 
-pub type State { pub designs: store.Table<Text, Design> = store.Table() }  // by id
+// Only this module can change the designs, so every route keeps to the claims below.
+pub type State { pub readonly designs: store.Table<Text, Design> = store.Table() }  // by id
 pub State is store.Tables
 
 pub State is saved_state.Stored {
@@ -24,6 +25,46 @@ pub State is saved_state.Stored {
     kept_revisions = tx.keeps_rule("every edit raises the revision", is_counted)
     proved require kept_revisions
   }
+}
+
+pub fn State.add(edit self, id: Str, take design: Design) {
+  // No design is replaced.
+  claim (old @designs).row(id) is none and @designs.differs_only_at(old @designs, id)
+  claim identical(@designs.row(id), some(old design))
+
+  @designs.insert(id, design)
+}
+
+pub type Outcome = saved | missing | outdated(Int)  // with the current revision
+
+// Saves an edit that was made from the copy that had revision `seen`.
+pub fn State.save_edit(edit self, id: Str, edited: Design, seen: Int?) -> Outcome {
+  // An edit is saved just when it was made from the current copy, and otherwise nothing changes.
+  spec was = (old @designs).row(id)
+  claim (result is :saved) == (was is some(it) and seen == it.revision)
+  claim (result is :missing) == (was is none)
+  claim if result is :outdated(current) { was?.revision == current }
+  claim result is :saved or identical(self, old self)
+
+  // It's saved whole, and then no other edit from that copy can be.
+  claim if result is :saved {
+    @designs.differs_only_at(old @designs, id)
+      and @designs.row(id) is some(now)
+      and now.name == edited.name
+      and identical(now.filter, edited.filter)
+      and seen != now.revision
+  }
+
+  current = @designs.get(id)?.revision else return :missing
+  if seen != current { return :outdated(current) }
+  @designs.put(id, Design { ..edited, revision: current + 1 })
+  :saved
+}
+
+pub fn State.delete(edit self, id: Str) {
+  claim @designs.row(id) is none and @designs.differs_only_at(old @designs, id)
+
+  @designs.remove(id)
 }
 
 pub const database = saved_state.Database<State>.new()
