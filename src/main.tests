@@ -416,3 +416,79 @@ test "whatever fails, a confirmed new design is kept, and a deletion takes no ot
     if deleted.end is :status(303) { expect anonymous().get(doomed).status() == 404 }
   })
 }
+
+// Each differs from the first in one field, so they'd share an answer if the cache left that out.
+table Version | fields: Fields                      | row: Str {
+  first       | loud                                | "1,16384,0,0,-12288,0,16,14,12.042,true,false"
+  poles       | Fields { ..loud, poles: "0.5" }     | "1,16384,0,0,-8192,0,16,14,6.022,true,false"
+  zeros       | Fields { ..loud, zeros: "0.75" }    | "1,16384,-12288,0,-12288,0,16,14,0.001,false,false"
+  bits        | Fields { ..loud, word_length: "8" } | "1,64,0,0,-48,0,8,6,12.042,true,false"
+  headroom    | Fields { ..loud, headroom: "13" }   | "1,16384,0,0,-12288,0,16,14,12.042,false,false"
+  sign        | Fields { ..loud, gain: "-1" }       | "1,-16384,0,0,-12288,0,16,14,12.042,true,false"
+}
+
+fn expect_shown(path: Str, version: Version) {
+  expect download(path).body.lines()[1..] == [version.row]
+  [_, b0, b1, _, a1, _, _, _, peak, clips, _] =
+    version.row.split(',').list() else panic("a row has 11 cells")
+  overview = anonymous().get(path)
+  expect overview.contains("peak is {peak} dB")
+  expect overview.contains("Every node is within the headroom.") == (clips == "false")
+  stage = anonymous().get("{path}/stages/1")
+  expect [b0, b1, a1].all(word => stage.body.contains("<td>{word}</td>"))
+  expect stage.contains("Clips:") == (clips == "true")
+}
+
+type Slot = left | right
+type Action = save(Slot, Version) | save_from_older(Slot, Version) | delete(Slot) | lose_power
+type Actions = List<Action> where it.size <= 10
+data ModelDesign { path: Text, version: Version, revision: Int }
+
+test "the pages and the download always show what was last saved" (actions: Actions) {
+  with_server(() => {
+    var model = Map<Slot, ModelDesign>()
+    for action in actions {
+      match action {
+        :save(slot, version) => if edit model.get(slot) is some(it) {
+          expect submit(it.path, Fields { ..version.fields, revision: it.revision }).status() == 303
+          it.version = version
+          it.revision += 1
+        } else {
+          model[slot] = ModelDesign { path: saved(version.fields), version, revision: 0 }
+        }
+        :save_from_older(slot, version) => if model.get(slot) is some(it) {
+          expect submit(it.path, Fields { ..version.fields, revision: it.revision - 1 }).status()
+            == 409
+        }
+        :delete(slot) => if model.swap_remove(slot) is some(it) {
+          expect anonymous().post("{it.path}/delete", "", :form).status() == 303
+          expect download(it.path).status() == 404
+        }
+        :lose_power => {
+          power_loss()
+          start([])
+        }
+      }
+
+      for _, it in model { expect_shown(it.path, it.version) }
+    }
+  })
+}
+
+test "a reader who is still waiting for the old responses doesn't bring them back" {
+  with_server(() => {
+    path = saved(Version.first.fields)
+    simulate(only: [], () => {
+      _ = tasks.map_index(3, i => {
+        if i == 1 {
+          expect submit(path, Fields { ..Version.zeros.fields, revision: 0 }).status() == 303
+          expect_shown(path, :zeros)
+        } else {
+          expect [Version.first.row, Version.zeros.row].has(download(path).body.lines()[1])
+        }
+      })
+    })
+
+    expect_shown(path, :zeros)
+  })
+}
