@@ -1,3 +1,9 @@
+import json
+import ./curves
+import ./filter { Gain, Headroom }
+import ./fixed { WordLength }
+import ./roots { Part, Root }
+
 test "numbers are shown to four digits, at any size" {
   expect [0.0, -0.0, 1.0, -0.123456, 99.996, 123456.0].map(x => number(x))
     == ["0", "0", "1", "-0.1235", "100", "123500"]
@@ -7,4 +13,95 @@ test "numbers are shown to four digits, at any size" {
 test "a point is shown with the sign of each part" {
   expect point(Point { re: -0.0, im: -0.25 }) == "0.00000000 - 0.25000000j"
   expect point(Point { re: -0.5, im: 0.0 }) == "-0.50000000"
+}
+
+fn analyzed(filter: Filter) -> Analysis {
+  built = cascade.build(filter)
+  Analysis { curves: curves.of(built), cascade: built }
+}
+
+test "each row and each stage's page has that stage's own roots, peak and warnings" {
+  // The stage with no poles is paired last, but has to run first.
+  filter = Filter {
+    poles: roots.parse("±0.99j"),
+    zeros: roots.parse("±0.5j, 1, -1"),
+    word_length: 8,
+    headroom: 23,
+    gain: 0.25,
+  }
+
+  found = analyzed(filter)
+  rows = overview("id", filter, found).into_text().split_text("<tr>").map(row => "{row}")[2..]
+  pages = [0, 1].map(position => stage_page("id", filter, found, position).into_text())
+  for (first, second) in [(rows[0], rows[1]), (pages[0], pages[1])] {
+    for own in ["-1.00000000", "0.001 dB"] {
+      expect first.contains(own) and not second.contains(own)
+    }
+
+    for own in ["+ 0.99000000j", "+ 0.50000000j", "27.605 dB", "Clips: 4.605 dB"] {
+      expect second.contains(own) and not first.contains(own)
+    }
+  }
+}
+
+test "a double pole is shown as having no slopes" {
+  filter = Filter { poles: roots.parse("0.5, 0.5"), zeros: [], word_length: 8, headroom: 6 }
+  expect stage_page("id", filter, analyzed(filter), 0).into_text().count("Unbounded") == 2
+}
+
+// A pole's radius and angle, which reach the origin, the real axis and the edge of the circle.
+table Radius | value: F64 {
+  origin     | 0.0
+  tiny       | 1e-300
+  half       | 0.5
+  sharp      | 0.9999
+  edge       | 0.9999999999999997
+}
+
+type Poles = List<(Radius, i8)> where it.size <= 3
+type Zeros = List<(Part, Part?)> where 1 <= it.size <= 3
+
+fn pole_at(radius: F64, turn: i8) -> Root {
+  if turn % 2 == 0 {
+    return :real(if turn < 0 { -radius } else { radius })
+  }
+
+  :conjugates(radius * F64(turn).cos(), radius * F64(turn).sin().abs())
+}
+
+test "any design can be cached and shown, and is only said to fit if no node clips" (
+  poles: Poles,
+  zeros: Zeros,
+  word_length: WordLength,
+  headroom: Headroom,
+  gain: Gain?,
+) {
+  filter = Filter {
+    poles: poles.map(((radius, turn)) => pole_at(radius.value, turn)),
+    zeros: zeros.map(((re, im)) => if im is some(up) {
+      Root.conjugates(re, up)
+    } else {
+      :real(re)
+    }),
+    word_length,
+    headroom,
+    gain,
+  }
+
+  // The cache keeps its keys and its answers as JSON.
+  found = analyzed(filter)
+  expect json.decode<Filter>(json.encode(filter)) == filter
+  expect json.decode<Analysis>(json.encode(found)) == found
+
+  peaks = found.cascade.choice?.node_peaks else []
+  over = peaks.map(peak => peak > headroom.units)
+  page = overview("id", filter, found).into_text()
+  expect page.contains("doesn't work") == peaks.is_empty()
+  expect page.contains("No ordering fits") == over.has(true)
+  expect page.contains("within the headroom") == (not peaks.is_empty() and not over.has(true))
+  if peaks.max() is some(peak) { expect page.contains("peak is {Decibels.units(peak)} dB") }
+  for position in 0..found.cascade.stages.size {
+    shown = stage_page("id", filter, found, position).into_text()
+    expect shown.contains("Clips:") == (over.get(position) == true) and not shown.contains("NaN")
+  }
 }
