@@ -107,7 +107,6 @@ pub fn Biquad.saturated(self) -> List<Text> {
 pub fn Biquad.is_stable(self) -> Bool {
   claim result == has_poles_inside(1 << (@bits - 2), @a1.word, @a2.word)
 
-  proof triangle_holds_the_poles(1 << (@bits - 2), @a1.word, @a2.word)
   one = fixed.one(@bits)
   @a2.word < one and @a1.word.abs() < one + @a2.word
 }
@@ -120,12 +119,6 @@ spec fn has_poles_inside(one: Int, a1: Int, a2: Int) -> Bool {
   if discriminant < 0 { return a2 < one }
   room = 2 * one - a1.abs()
   room > 0 and discriminant < room * room
-}
-
-proof fn triangle_holds_the_poles(one: Int, a1: Int, a2: Int) {
-  require one > 0
-
-  claim has_poles_inside(one, a1, a2) == (a2 < one and a1.abs() < one + a2)
 }
 
 // Whether the numerator has rounded to nothing, so that no signal gets through.

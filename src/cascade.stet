@@ -112,6 +112,7 @@ fn unordered(filter: Filter) -> Cascade {
 
 fn transfers(stages: [Biquad]) -> List<Transfer> { stages.map(stage => response.rounded(stage)) }
 
+// Restates the search's answer in terms of the stages, in place of a table of peaks.
 fn best_choice(stages: [Transfer], headroom: Headroom) -> Choice {
   claim stages.size <= 16 and is_ordering(result.order, stages.size)
   claim result.order.size == stages.size and result.node_peaks.size == stages.size
@@ -128,25 +129,12 @@ fn best_choice(stages: [Transfer], headroom: Headroom) -> Choice {
   peaks = response.peaks_of_sets(stages)
   choice = ordering.choose(peaks, count, headroom.units)
   proof ordering.has_each_once(choice.order, count)
-  prove every at, peak in choice.node_peaks { peak == peak_of(stages, choice.order[..at + 1]) } by {
-    prove choice.order[..at + 1].all(it => it < stages.size)
-    prove peaks.get(ordering.set_of(choice.order[..at + 1]))
-      == peak_of(stages, choice.order[..at + 1])
-  }
-
   prove every other: List<Stage> {
     if is_ordering(other, stages.size) {
       any at in 0..other.size { peak_of(stages, other[..at + 1]) >= choice.peak }
     }
   } by {
     ordering.has_each_once(other, count)
-    prove choice.peak <= ordering.highest_peak(peaks, other)
-    prove every at in 0..other.size {
-      ordering.peak_after(peaks, other[..at + 1]) == peak_of(stages, other[..at + 1])
-    } by {
-      prove other[..at + 1].all(it => it < stages.size)
-      prove peaks.get(ordering.set_of(other[..at + 1])) == peak_of(stages, other[..at + 1])
-    }
   }
 
   choice
@@ -194,7 +182,6 @@ fn rounded_stages(
 
   if sections.size > 0 {
     prove stages[1..].count(it => it.b0.ideal < 0.0) == 0
-    prove stages[..1].count(it => it.b0.ideal < 0.0) == if is_inverted { 1 } else { 0 }
   }
 
   stages

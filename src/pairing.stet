@@ -106,6 +106,7 @@ proof fn all_balance(found: [Section], place: Root) {
 
   claim every it in found { order_of(it.poles) == order_of(it.zeros) }
 
+  // The zeros are all at one place, so every match for a section's poles is a tie.
   prove every a in found {
     every b in found { gap(a.poles, a.zeros) == gap(a.poles, b.zeros) }
   } by {

@@ -183,8 +183,7 @@ fn sampled_peaks(stages: [Transfer], samples: [F64]) -> List<F64> {
   var peaks = List.filled(levels.size, -F64.infinity())
   peaks[0] = 0.0
   for at, frequency in samples {
-    invariant levels.size == 1 << stages.size and peaks.size == levels.size
-    invariant identical(levels[0], 0.0)
+    // Each set has its highest level at the samples so far.
     invariant every set in 1..peaks.size {
       identical(peaks[set], highest_of_set(stages, set, samples[..at]))
     }
@@ -206,7 +205,6 @@ fn add_sample(stages: [Transfer], frequency: F64, edit levels: [F64], edit peaks
   }
 
   for index, stage in stages {
-    invariant identical(levels[0], 0.0)
     invariant every set in 0..1 << index {
       identical(levels[set], level_of_set(stages[..index], set, frequency))
     }
