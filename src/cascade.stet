@@ -110,7 +110,12 @@ fn unordered(filter: Filter) -> Cascade {
   Cascade { stages, stage_gain, choice: none }
 }
 
-fn transfers(stages: [Biquad]) -> List<Transfer> { stages.map(stage => response.rounded(stage)) }
+fn transfers(stages: [Biquad]) -> List<Transfer> {
+  claim result.size == stages.size
+  claim every at, it in result { identical(it, response.rounded(stages[at])) }
+
+  stages.map(stage => response.rounded(stage))
+}
 
 // Restates the search's answer in terms of the stages, in place of a table of peaks.
 fn best_choice(stages: [Transfer], headroom: Headroom) -> Choice {
