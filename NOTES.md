@@ -2,6 +2,7 @@
 
 ## Open questions about the spec
 - **May the loser of a tie end up at a farther pole?** It may. With poles `-0.5, -0.5, 0.5` and zeros `0, 0.5±0.5j`, the pole 0.5 is equally near all the zeros and takes the lone one. That leaves the zero pair with the far poles, though the lone zero is just as near to those. So "never sent to a farther pole" in rule 3 is read as: evening out only settles a tie, and never beats a nearer match.
+- **Should deleting from an older copy be refused?** It isn't. Rule 7 is read as being about edits, so "Delete it for good" on an edit page that was opened earlier also deletes what someone has saved since.
 
 ## Rules that must always hold
 1. My coefficient is rounded to the nearest value that my word length can hold, with ties to even. One that's too large saturates, and never wraps.

@@ -36,19 +36,40 @@ A word stands for `word / 2^fraction_bits`, and a stage computes `y[n] = b0 x[n]
 
 ## What's proved
 
-- **Rounding.** A value that's measured in the format's steps gets the nearest word, or the even one at a tie. It saturates at the limits and never wraps. Converting a coefficient to steps, and working it out from its roots, are only tested.
-- **No root is lost.** The ordered stages hold every pole and zero exactly as often as the design does. Reading them from the form is only tested.
-- **Pairing.** The pairing gives no section more than two poles or two zeros. A zero pair only misses a nearer pole pair if that one has zeros that are at least as near. Poles and zeros that would make a stage with as many of each are only kept apart if one of them has a nearer match, or one that's as near and as even. Measuring the distance is only tested.
+Each proof is about the calls that return. None says that a request can't fail.
+
+Of the stages that are built for any design, in the order that they run:
+
+- **No root is lost.** The stages hold every pole and zero exactly as often as the design does, and there are no more stages than its order needs. Reading the roots from the form is only tested.
+- **Pairing.** No stage has more than two poles or two zeros. A zero pair only misses a nearer pole pair if that one has zeros that are at least as near. Poles and zeros that would make a stage with as many of each are only kept apart if one of them has a nearer match, or one that's as near and as even. Two pairs are as near as their nearest roots. The distance between two roots, and which real roots make a pair, are only tested.
 - **No lopsided stage.** If a design has as many zeros as poles, and its zeros are all the same real number, every stage has as many zeros as poles. A mix of 0 and -0 is only tested.
-- **Ordering.** Given the peak gain of each set of stages, no ordering has a lower highest peak than the chosen one. It's said to fit just when all of its nodes are within the headroom, so whenever any ordering can. Computing those peaks, and showing the stages in the chosen order, are only tested.
-- **A broken filter never fits.** A design with a stage that's found to be unstable or silent gets no ordering. Finding that is only tested.
-- **Every edit raises the design's revision.** Refusing an edit from an older one is only tested.
+- **Coefficients.** A stage's ideal coefficients come from its own roots by the usual formulas, in floating point. Every stage has the same share of the gain, and just one takes a negative gain's sign. The size of that share is only tested, though it's checked on every call to be above 0.
+- **Rounding.** Each word is the nearest to its ideal coefficient at the design's word length, or the even one at a tie. It saturates at the limits and never wraps. The proof measures a coefficient by scaling it by a power of two, and that this loses nothing is only tested.
+- **Ordering.** Each node's peak is the sampled peak of just the stages up to it. The reported peak is the highest of those, and every ordering of the stages has a node that's at least as high. The design fits just when all of its nodes are within the headroom. A sampled peak is the highest sum of the stages' levels at some chosen frequencies, plus a margin. One stage's level, and that those frequencies and that margin cover the true peak, are only tested.
+- **A broken filter never fits.** A design gets no ordering just when a stage's rounded poles aren't all inside the unit circle, by the quadratic formula in exact numbers, or its numerator's words are all 0.
+
+Of the download:
+
+- **Its rows** have each stage's own words, word length and peak, in the order that the stages run. A broken filter has none.
+- **`clips`** is true just when that row's peak is over the headroom, so it's false in every row just when the design fits.
+- **`saturates`** is true just when one of that row's words isn't what a format with no limits would give.
+
+Writing the rows as CSV, and the route's giving them the saved design and its headroom, are only tested.
+
+Of the saved designs:
+
+- **An edit is saved just when it was made from the current revision.** Otherwise nothing changes. That the form carries its revision to that check is only tested.
+- **Every edit raises the revision,** in every route. This is also checked at each save.
+- **Adding, editing or deleting a design changes no other.** These proofs take the store's word for what it does with a row.
 
 ## What's only tested
 
-- Peak gains, against closed forms, dense grids, and tones that are run through the stages.
+- That a reported peak is never under the true one, and is close to it, against closed forms, dense grids, and tones that are run through the stages.
+- That the stages multiply out to the filter that was designed.
+- That a coefficient that isn't marked as saturated moves by at most half a step.
 - Rounded poles and their sensitivities, against known cases and finite differences.
-- The pages and the download, and that responses are reused until the filter changes.
+- The pages, including that their verdict, peaks and order are the stages' own.
+- That responses are reused until the filter changes, and that the pages and the download show what was last saved, even while others are reading.
 - That a saved design survives crashes, disk faults and edits made at the same time.
 
-The ranges of a design's numbers are checked as it's saved. NOTES.md has the limits, and the choices made where the spec is silent.
+The ranges of a design's numbers are checked as it's saved. So is the limit of 100,000 designs, which no test reaches. NOTES.md has the limits, and the choices made where the spec is silent.
