@@ -111,7 +111,6 @@ proof fn all_balance(found: [Section], place: Root) {
     every b in found { gap(a.poles, a.zeros) == gap(a.poles, b.zeros) }
   } by {
     is_no_farther(a.poles, a.zeros, b.zeros, place)
-    is_no_farther(a.poles, b.zeros, a.zeros, place)
   }
 
   prove (every it in found { order_of(it.poles) <= order_of(it.zeros) })
