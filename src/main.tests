@@ -164,6 +164,29 @@ test "the stage with the most margin at risk is the one that needs more bits" {
   })
 }
 
+// Returns the overview's row for the stage that needs more bits first.
+fn neediest_row(poles: Str, zeros: Str) -> Text {
+  page = anonymous().get(saved(Fields { ..lowpass, poles, zeros }))
+  [row] = page.body.split_text("<tr>").filter(it => it.contains("Needs more bits first."))
+    else panic("just one stage is marked")
+  "{row}"
+}
+
+test "a stage that half a step would make unstable needs bits before a safe notch" {
+  with_server(() => {
+    // The first pair is a high-pass filter's, for 30 Hz at 48 kHz. Its 1 + a1 + a2 is one step,
+    // so half a step in each takes a pole from the rounded radius of 0.997219 to the circle.
+    row = neediest_row("0.9972±0.0028j, 0.7±0.713j", "1, 1, 0.7±0.714j")
+    expect row.contains("0.99720000 + 0.00280000j") and row.contains(">99.46%<")
+  })
+}
+
+test "close poles that are far from the unit circle don't need bits before a notch" {
+  with_server(() => {
+    expect neediest_row("0.5, 0.501, 0.7±0.713j", "").contains("0.70000000 + 0.71300000j")
+  })
+}
+
 // Counts how often the server computes a design's responses during these steps.
 fn computations_in(steps: fn()) -> Int {
   since = checkpoint()
