@@ -33,7 +33,7 @@ The rest:
 - A peak gain is the rounded filter's largest gain for a steady tone, from the input to that node. A transient can overshoot it.
 - A reported peak is never under the true one, and is less than 0.002 dB over it. The headroom is compared with the reported peak, so a true peak of exactly 0 dB doesn't fit a headroom of 0.
 - The chosen ordering is one with the lowest peak, even when others would fit.
-- The stage that needs more bits first is the one whose pole has the most margin at risk, which the pages define.
+- The stage that needs more bits first is the one whose pole has the most margin at risk, which the pages define. It counts the farthest move from the rounded pole, inward or outward, so for close poles it can be far from what the slopes suggest.
 - If rounding makes a stage unstable, or its numerator zero, the stages are shown unordered, with no peaks, and the download gets 409.
 - An edit from an older copy gets 409 and its form back. Saving that again replaces the newer design.
 - The z-plane leaves out a zero that's outside the picture, which grows to hold a radius of up to 4.

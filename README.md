@@ -68,6 +68,7 @@ Of the saved designs:
 - That the stages multiply out to the filter that was designed.
 - That a coefficient that isn't marked as saturated moves by at most half a step.
 - Rounded poles and their sensitivities, against known cases and finite differences.
+- That a pole's margin at risk covers every move that half a step can cause, and no more, against a search of the nearby coefficients.
 - The pages, including that their verdict, peaks and order are the stages' own.
 - That responses are reused until the filter changes, and that the pages and the download show what was last saved, even while others are reading.
 - That a saved design survives crashes, disk faults and edits made at the same time.

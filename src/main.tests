@@ -99,7 +99,7 @@ test "the pages compare a stage's ideal and rounded poles" {
       expect shown.contains("0.50000000 + 0.51000000j")
         and shown.contains("0.50000000 - 0.50000000j")
       expect shown.contains("Magnitude response")
-      expect shown.contains("7.732%") and shown.contains("-1.00000000")
+      expect shown.contains("7.857%") and shown.contains("-1.00000000")
     }
 
     expect stage.body.contains("<td>0.7142128534</td><td>0.7071067812</td>")  // the radii

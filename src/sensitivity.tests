@@ -10,8 +10,8 @@ test "a complex pole's radius depends only on a2" {
   expect upper.ideal == Point { re: 0.5, im: 0.51 } and upper.rounded == Point { re: 0.5, im: 0.5 }
   expect lower.ideal.im == -0.51 and lower.rounded == Point { re: 0.5, im: -0.5 }
   expect upper.slopes is some(it) and it.by_a1 == 0.0 and it.by_a2.is_near(0.5.sqrt(), 1e-12)
-  expect upper.drift.is_near(0.5.sqrt() / 32.0, 1e-12)
-  expect upper.margin_at_risk().is_near(0.07732, 1e-5)
+  expect upper.drift.is_near(0.5.sqrt() - (0.5 - 1.0 / 32.0).sqrt(), 1e-12)
+  expect upper.margin_at_risk().is_near(0.07857, 1e-5)
 }
 
 test "a lone pole's radius follows a1" {
@@ -23,7 +23,7 @@ test "a lone pole's radius follows a1" {
 test "rounding can turn a complex pair into a double pole" {
   poles = poles_of(stage("0.5±0.01j", 8))
   expect poles.size == 2 and poles.all(it => it.rounded.re == 0.5 and it.slopes is none)
-  expect poles[0].drift.is_near(0.10825, 1e-5)
+  expect poles[0].drift.is_near(0.11223, 1e-5)
 }
 
 test "close poles are told apart at 32 bits" {
