@@ -122,4 +122,9 @@ spec fn has_poles_inside(one: Int, a1: Int, a2: Int) -> Bool {
 }
 
 // Whether the numerator has rounded to nothing, so that no signal gets through.
-pub fn Biquad.is_silent(self) -> Bool { @b0.word == 0 and @b1.word == 0 and @b2.word == 0 }
+pub fn Biquad.is_silent(self) -> Bool {
+  // A quadratic that's 0 in three places is 0 everywhere. These are z = 0, 1 and -1.
+  claim result == every z in -1..=1 { @b0.word * z * z + @b1.word * z + @b2.word == 0 }
+
+  @b0.word == 0 and @b1.word == 0 and @b2.word == 0
+}

@@ -26,3 +26,16 @@ test "rounding can silence a stage" {
   expect stage("", "-1, -1", 0.003, 8).is_silent() and not stage("", "-1, -1", 0.004, 8).is_silent()
   expect not stage("", "±2j", 0.003, 8).is_silent() and not stage("", "", 0.01, 8).is_silent()
 }
+
+test "any one word, of either sign, lets a signal through" {
+  var faint = stage("", "", 0.001, 8)
+  expect faint.is_silent()
+  word = each(-1, 1)
+  match each(0..3) {
+    0 => faint.b0.word = word
+    1 => faint.b1.word = word
+    else => faint.b2.word = word
+  }
+
+  expect not faint.is_silent()
+}
