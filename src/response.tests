@@ -84,3 +84,30 @@ test "every set's peak is just above what a dense even grid finds" {
     expect is_just_above(peaks[set], highest)
   }
 }
+
+// The two halves of the argument at the top of response.stet. A slip in either puts a peak only a
+// little too low, and only for some filters, so a comparison with a grid is unlikely to show it.
+test "the margin covers the most that a peak can lose between two samples" {
+  expect -20.0 * (peak_step / 2.0).cos().log10() < sampling_error_db
+}
+
+// The angle of z + a1 + a2 / z on the unit circle, straight from the words.
+fn plain_phase(stage: Biquad, frequency: F64) -> F64 {
+  angle = 2.0 * pi * frequency
+  one = fixed.one(stage.bits)
+  (F64(one - stage.a2.word) * angle.sin()).atan2(
+    F64(one + stage.a2.word) * angle.cos() + F64(stage.a1.word)
+  )
+}
+
+test "the samples cover every frequency, in small steps of all the stages' phase" (seed: u64) {
+  var rng = random.new(seed)
+  stages = List.filled_by(each(1, 16), _ => {
+    Biquad(Section { poles: [random_root(edit rng, 0.999)], zeros: [] }, 1.0, 24)
+  })
+
+  samples = frequencies(stages.map(stage => rounded(stage)), peak_step)
+  expect samples.first() == 0.0 and samples.last() == 0.5
+  phases = samples.map(at => math.sum(stages.map(stage => plain_phase(stage, at))))
+  for i in 1..phases.size { expect 0.0 < phases[i] - phases[i - 1] <= peak_step + 1e-8 }
+}
