@@ -12,6 +12,18 @@ test "both curves are drawn to scale, under the headroom's line" {
   expect svg.contains(`y1="29.2"`) and svg.contains(">20</text>") and svg.contains(">-100</text>")
 }
 
+test "a node's chart has that node's curves and no other's" {
+  flat: List<F64> = [-7.0, -7.0, -7.0]
+  three = Curves {
+    ..slope,
+    ideal: [flat, slope.ideal[0], flat],
+    rounded: [flat, slope.rounded[0], flat],
+  }
+
+  expect response(three, 1, 12).into_text()
+    == response(slope, 0, 12).into_text().replace("stage 1", "stage 2")
+}
+
 test "a distant headroom doesn't squeeze the curves" {
   svg = response(Curves { ..slope, rounded: [] }, 0, 500).into_text()
   expect svg.count("<polyline") == 1 and svg.contains("50,58 ") and not svg.contains("headroom")

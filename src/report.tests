@@ -105,3 +105,57 @@ test "any design can be cached and shown, and is only said to fit if no node cli
     expect shown.contains("Clips:") == (over.get(position) == true) and not shown.contains("NaN")
   }
 }
+
+// The text of each row of a page's tables, with | between its cells and a space between lines.
+fn table_rows(page: Html) -> List<Text> {
+  page.into_text().split_text("<tr>").map(row => "{row}")[1..].map(row => {
+    marked = row.cut_text("</tr>").0.replace("</th>", " | ").replace("</td>", " | ")
+    texts = marked.split('<').map(part => "{part.cut('>').1 else part}")
+    texts.join(" ").words().map(word => "{word}").join(" ")
+  })
+}
+
+test "each number is under its own heading" {
+  filter = Filter {
+    poles: roots.parse("0.76, -0.3"),
+    zeros: roots.parse("-1"),
+    word_length: 6,
+    headroom: 12,
+    gain: 0.26,
+  }
+
+  // The rounded denominator is z² - 7/16 z - 1/4, and the gain at DC is 1.6.
+  found = analyzed(filter)
+  expect table_rows(overview("id", filter, found)) == [
+    "| Ideal poles | Rounded poles | Zeros | Margin at risk | Peak at output | |",
+    "Stage 1 | 0.76000000 -0.30000000 | 0.76450779 -0.32700779 | -1.00000000 | 21.45% 5.462% | 4.084 dB | Needs more bits first. |",
+  ]
+
+  expect table_rows(stage_page("id", filter, found, 0)) == [
+    "Ideal | Rounded | Ideal radius | Rounded radius | Moved by | ∂r/∂a1 | ∂r/∂a2 | Margin at risk |",
+    "0.76000000 | 0.76450779 | 0.7600000000 | 0.7645077874 | 0.004508 | -0.7004 | -0.9162 | 21.45% |",
+    "-0.30000000 | -0.32700779 | 0.3000000000 | 0.3270077874 | 0.02701 | 0.2996 | -0.9162 | 5.462% |",
+    "| Ideal | Rounded | Word | Error |",
+    "b0 | 0.2600000000 | 0.2500000000 | 4 | -0.01 |",
+    "b1 | 0.2600000000 | 0.2500000000 | 4 | -0.01 |",
+    "b2 | 0.0000000000 | 0.0000000000 | 0 | 0 |",
+    "a1 | -0.4600000000 | -0.4375000000 | -7 | 0.0225 |",
+    "a2 | -0.2280000000 | -0.2500000000 | -4 | -0.022 |",
+  ]
+}
+
+test "a stage's page draws the response at its own output, and the overview the last stage's" {
+  filter = Filter {
+    poles: roots.parse("±0.9j, 0.5±0.5j, -0.8"),
+    zeros: [],
+    word_length: 8,
+    headroom: 6,
+  }
+
+  found = analyzed(filter)
+  charts = [0, 1, 2].map(node => plot.response(found.curves, node, filter.headroom).into_text())
+  expect overview("id", filter, found).into_text().contains(charts[2])
+  for position, chart in charts {
+    expect stage_page("id", filter, found, position).into_text().contains(chart)
+  }
+}
