@@ -73,4 +73,4 @@ Of the saved designs:
 - That responses are reused until the filter changes, and that the pages and the download show what was last saved, even while others are reading.
 - That a saved design survives crashes, disk faults and edits made at the same time.
 
-The ranges of a design's numbers are checked as it's saved. So is the limit of 100,000 designs, which no test reaches. NOTES.md has the limits, and the choices made where the spec is silent.
+The ranges of a design's numbers are checked as it's saved. So is the limit of 100,000 designs, which a test reaches with many clients at once. NOTES.md has the limits, and the choices made where the spec is silent.
