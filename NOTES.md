@@ -1,8 +1,10 @@
 # Notes
 
 ## Open questions about the spec
-- **May the loser of a tie end up at a farther pole?** It may. With poles `-0.5, -0.5, 0.5` and zeros `0, 0.5±0.5j`, the pole 0.5 is equally near all the zeros and takes the lone one. That leaves the zero pair with the far poles, though the lone zero is just as near to those. So "never sent to a farther pole" in rule 3 is read as: evening out only settles a tie, and never beats a nearer match.
-- **Should deleting from an older copy be refused?** It isn't. Rule 7 is read as being about edits, so "Delete it for good" on an edit page that was opened earlier also deletes what someone has saved since.
+- **May the loser of a tie end up at a farther pole?** It may. With poles `-0.5, -0.5, 0.5` and zeros `0, 0.5±0.5j`, the pole 0.5 is equally near all the zeros and takes the lone one. That leaves the zero pair with the far poles, though the lone zero is just as near to those. So "never sent to a farther pole" in rule 3 is read as: evening out only settles a tie, and never beats a nearer match. A tie between equally even matches goes to whichever is found first, which can cost headroom. With poles `0.5±0.5j, -0.5±0.5j`, the zeros `±0.75j, -1, -1` peak at 3.4 dB, because `-1, -1` is left with the far poles, while their mirror image `±0.75j, 1, 1` peaks at 0 dB. The alternative is to settle a tie so that the other zeros get their nearest poles too, which would change some saved designs' downloads.
+- **Should deleting from an older copy be refused?** It isn't. Rule 7 is read as being about edits, so "Delete it for good" on an edit page that was opened earlier also deletes what someone has saved since. The alternative is a 409, as for an edit, and then a script that deletes would have to send the revision.
+- **Should a peak that equals the headroom fit?** It doesn't, since a reported peak is up to 0.002 dB over the true one. So even a plain wire, with the pole `0` and a gain of 1, is said to clip by 0.001 dB at a headroom of 0, and a blank gain at that headroom fits only if rounding lowers the peak. The alternative is to allow that much, and then a node that's really just over could be said to fit, against rule 4.
+- **Is a number the decimal that was typed, or the nearest float?** It's the float, and coefficients are worked out in floats. So a tie in decimals may not be one. At 5 bits, the poles `0.1±0.55j` have an a2 of 0.3125, halfway between the words 2 and 3, and get the odd one. Likewise `0.5376±0.8432j` is on the unit circle but is accepted, and then shown as unstable. The alternative is exact decimal arithmetic, which would instead miss a tie in floats that a script has printed.
 
 ## Rules that must always hold
 1. My coefficient is rounded to the nearest value that my word length can hold, with ties to even. One that's too large saturates, and never wraps.
@@ -31,7 +33,7 @@ The rest:
 - Real roots are made into pairs with their neighbors along the real axis, from the left, before zeros meet poles. Two pairs are as near as their nearest roots. A stage may have one pole or zero, or none.
 - Among equally near matches that want the same poles or the same zeros, one that gives its stage as many zeros as poles is made first. Distances are compared as floats, with no tolerance, so 0.3 is nearer to 0.1 than to 0.5.
 - A peak gain is the rounded filter's largest gain for a steady tone, from the input to that node. A transient can overshoot it.
-- A reported peak is never under the true one, and is less than 0.002 dB over it. The headroom is compared with the reported peak, so a true peak of exactly 0 dB doesn't fit a headroom of 0.
+- A reported peak is never under the true one, and is less than 0.002 dB over it. The headroom is compared with the reported peak.
 - The chosen ordering is one with the lowest peak, even when others would fit.
 - The stage that needs more bits first is the one whose pole has the most margin at risk, which the pages define. It counts the farthest move from the rounded pole, inward or outward, so for close poles it can be far from what the slopes suggest.
 - If rounding makes a stage unstable, or its numerator zero, the stages are shown unordered, with no peaks, and the download gets 409.
