@@ -515,3 +515,147 @@ test "a reader who is still waiting for the old responses doesn't bring them bac
     expect_shown(path, :zeros)
   })
 }
+
+const tone = Fields { ..loud, name: "Tone", poles: "0.5", headroom: "20" }
+
+fn open_editor(path: Str) -> Reply { anonymous().get("{path}/edit") }
+
+fn between(text: Str, opening: Str, closing: Str) -> Str? {
+  rest = try text.cut_text(opening).1
+  rest.cut_text(closing).0
+}
+
+// Returns the revision that a browser would send with the page's form for `action`.
+fn revision_in(page: Reply, action: Str) -> Int? {
+  form = between(page.body, "action=\"{action}\"", "</form>") else panic("the page has that form")
+  (try between(form, `name="revision" value="`, `"`)).to_int()
+}
+
+fn save_from(page: Reply, path: Str, fields: Fields) -> Reply {
+  submit(path, Fields { ..fields, revision: revision_in(page, path) })
+}
+
+fn delete_with(path: Str, revision: Str) -> Reply {
+  anonymous().post("{path}/delete", "revision={revision}", :form)
+}
+
+fn delete_from(page: Reply, path: Str) -> Reply {
+  delete_with(path, revision_in(page, "{path}/delete").map(revision => "{revision}") else "")
+}
+
+fn a1_of(path: Str) -> Int? { (try words_of(path)[0].split(',').get(3)).to_int() }
+
+// Saves Tone, opens its edit page twice, and saves the pole 0.25 from the first. Returns the
+// design's path and the second page.
+fn tone_and_older_page() -> (Text, Reply) {
+  path = saved(tone)
+  (first, second) = (open_editor(path), open_editor(path))
+  expect save_from(first, path, Fields { ..tone, poles: "0.25" }).status() == 303
+  (path, second)
+}
+
+fn expect_not_deleted(reply: Reply, pole: Str) {
+  expect reply.status() == 409 and reply.contains("<h1>Edit design</h1>")
+  expect between(reply.body, "role='alert'>", "</p>")
+    == "Someone has saved this design since you opened it, so it wasn't deleted. "
+      + "Their version is below. Deleting again will remove it."
+  expect reply.contains(">{pole}</textarea>")
+}
+
+fn expect_gone(path: Str) {
+  for page in [path, "{path}/edit", "{path}/stages/1", "{path}/coefficients.csv"] {
+    expect anonymous().get(page).status() == 404
+  }
+}
+
+test "a delete from an older page is refused, and works from the page that it gets back" {
+  with_server(() => {
+    (path, older) = tone_and_older_page()
+    refused = delete_from(older, path)
+    expect_not_deleted(refused, "0.25")
+    expect a1_of(path) == -4096
+    deleted = delete_from(refused, path)
+    expect deleted.status() == 303 and deleted.header("location") == "/"
+    expect_gone(path)
+    power_loss()
+    start([])
+    expect_gone(path)
+  })
+}
+
+test "a second delete is refused too if another save has landed" {
+  with_server(() => {
+    (path, older) = tone_and_older_page()
+    refused = delete_from(older, path)
+    expect_not_deleted(refused, "0.25")
+    expect save_from(open_editor(path), path, Fields { ..tone, poles: "0.75" }).status() == 303
+    expect_not_deleted(delete_from(refused, path), "0.75")
+    expect a1_of(path) == -12_288
+  })
+}
+
+test "an older page that comes back for a mistake still can't delete" {
+  with_server(() => {
+    (path, older) = tone_and_older_page()
+    mistaken = save_from(older, path, Fields { ..tone, word_length: "33" })
+    expect mistaken.status() == 400
+    expect_not_deleted(delete_from(mistaken, path), "0.25")
+    expect a1_of(path) == -4096
+  })
+}
+
+test "a mistaken edit that had no revision doesn't come back with one" {
+  with_server(() => {
+    path = saved(tone)
+    mistaken = submit(path, Fields { ..tone, word_length: "33" })
+    expect mistaken.status() == 400
+    expect save_from(mistaken, path, Fields { ..tone, poles: "0.25" }).status() == 409
+    expect_not_deleted(delete_from(mistaken, path), "0.5")
+  })
+}
+
+test "the page that an outdated edit gets back can delete" {
+  with_server(() => {
+    (path, older) = tone_and_older_page()
+    warned = save_from(older, path, Fields { ..tone, word_length: "12" })
+    expect warned.status() == 409
+    expect delete_from(warned, path).status() == 303
+    expect_gone(path)
+  })
+}
+
+test "a script's delete needs the current revision" {
+  with_server(() => {
+    path = saved(tone)
+    expect submit(path, Fields { ..tone, revision: 0 }).status() == 303
+    for revision in ["", "0", "2", "-1"] { expect_not_deleted(delete_with(path, revision), "0.5") }
+    for revision in ["x", "1.0"] { expect delete_with(path, revision).status() == 400 }
+    expect_not_deleted(anonymous().post("{path}/delete", "", :form), "0.5")
+    expect revision_in(open_editor(path), path) == 1
+    expect delete_with(path, "1").status() == 303
+    expect delete_with(path, "1").status() == 404 and delete_with(path, "x").status() == 400
+  })
+}
+
+test "of an edit and a delete at once, just one is done" {
+  with_server(() => {
+    paths = List.filled_by(20, _ => saved(tone))
+    statuses = simulate(only: [], () => {
+      paths.map(path => tasks.map_index(2, i => {
+        if i == 0 {
+          submit(path, Fields { ..tone, poles: "0.25", revision: 0 }).status()
+        } else {
+          delete_with(path, "0").status()
+        }
+      }))
+    })
+
+    for i, path in paths {
+      if statuses[i][0] == 303 {
+        expect statuses[i][1] == 409 and a1_of(path) == -4096
+      } else {
+        expect statuses[i] == [404, 303] and download(path).status() == 404
+      }
+    }
+  })
+}
