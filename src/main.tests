@@ -659,3 +659,69 @@ test "of an edit and a delete at once, just one is done" {
     }
   })
 }
+
+table Pole | typed: Str | a1: Int {
+  low      | "0.25"     | -4096
+  middle   | "0.5"      | -8192
+  high     | "0.75"     | -12_288
+}
+
+type Press = reload | save(Pole) | save_mistake | save_mistake_with_no_revision | delete
+type Presses = List<(Slot, Press)> where it.size <= 16
+
+// `is_informed` says that the tab has shown the latest save, or has warned of it.
+data Tab { page: Reply, is_informed: Bool }
+
+// Presses buttons in two tabs on a new Tone, and returns how many presses it took to delete it, or
+// all of them. It never counts revisions, and only sends what each page's own forms hold.
+fn press_until_deleted(presses: [(Slot, Press)]) -> Int {
+  path = saved(tone)
+  mistake = Fields { ..tone, word_length: "33" }
+  var tabs = Map.of(Slot.all, slot => (slot, Tab { page: open_editor(path), is_informed: true }))
+  var kept = Pole.middle
+  for done, (slot, press) in presses {
+    tab = tabs.get(slot) else panic("both tabs are open")
+    match press {
+      :reload => tabs[slot] = Tab { page: open_editor(path), is_informed: true }
+      :save(pole) => {
+        page = save_from(tab.page, path, Fields { ..tone, poles: pole.typed })
+        expect page.status() == if tab.is_informed { 303 } else { 409 }
+        if tab.is_informed {
+          kept = pole
+          for _, edit it in tabs { it.is_informed = false }  // The saver goes back to its old page.
+        } else {
+          tabs[slot] = Tab { page, is_informed: true }
+        }
+      }
+      :save_mistake => tabs[slot] = Tab { ..tab, page: save_from(tab.page, path, mistake) }
+      :save_mistake_with_no_revision => tabs[slot] = Tab {
+        page: submit(path, mistake),
+        is_informed: false,
+      }
+      :delete => {
+        page = delete_from(tab.page, path)
+        if tab.is_informed {
+          expect page.status() == 303
+          expect_gone(path)
+          return done + 1
+        }
+
+        expect_not_deleted(page, kept.typed)
+        tabs[slot] = Tab { page, is_informed: true }
+      }
+    }
+
+    expect a1_of(path) == kept.a1
+  }
+
+  presses.size
+}
+
+test "a save is only lost to a page that has shown it or warned of it" (presses: Presses) {
+  with_server(() => {
+    bystander = saved(Version.first.fields)
+    var done = 0
+    while done < presses.size { done += press_until_deleted(presses[done..]) }
+    expect_shown(bystander, :first)
+  })
+}
