@@ -2,7 +2,6 @@
 
 ## Open questions about the spec
 - **May the loser of a tie end up at a farther pole?** It may. With poles `-0.5, -0.5, 0.5` and zeros `0, 0.5±0.5j`, the pole 0.5 is equally near all the zeros and takes the lone one. That leaves the zero pair with the far poles, though the lone zero is just as near to those. So "never sent to a farther pole" in rule 3 is read as: evening out only settles a tie, and never beats a nearer match. A tie between equally even matches goes to whichever is found first, which can cost headroom. With poles `0.5±0.5j, -0.5±0.5j`, the zeros `±0.75j, -1, -1` peak at 3.4 dB, because `-1, -1` is left with the far poles, while their mirror image `±0.75j, 1, 1` peaks at 0 dB. The alternative is to settle a tie so that the other zeros get their nearest poles too, which would change some saved designs' downloads.
-- **Should deleting from an older copy be refused?** It isn't. Rule 7 is read as being about edits, so "Delete it for good" on an edit page that was opened earlier also deletes what someone has saved since. The alternative is a 409, as for an edit, and then a script that deletes would have to send the revision.
 - **Should a peak that equals the headroom fit?** It doesn't, since a reported peak is up to 0.002 dB over the true one. So even a plain wire, with the pole `0` and a gain of 1, is said to clip by 0.001 dB at a headroom of 0, and a blank gain at that headroom fits only if rounding lowers the peak. The alternative is to allow that much, and then a node that's really just over could be said to fit, against rule 4.
 - **Is a number the decimal that was typed, or the nearest float?** It's the float, and coefficients are worked out in floats. So a tie in decimals may not be one. At 5 bits, the poles `0.1±0.55j` have an a2 of 0.3125, halfway between the words 2 and 3, and get the odd one. Likewise `0.5376±0.8432j` is on the unit circle but is accepted, and then shown as unstable. The alternative is exact decimal arithmetic, which would instead miss a tie in floats that a script has printed.
 
@@ -13,8 +12,9 @@
 4. If the page says that my design fits, no node of the rounded filter peaks above my headroom, at any frequency.
 5. If no ordering fits, the page says so and gives the lowest achievable peak. A filter that rounding makes unstable or silent never counts as fitting.
 6. The pages and the download show my design as it's saved now, and never an earlier version.
-7. A design that I saved isn't lost, in a crash or to someone who edited an older copy.
+7. A design that I saved isn't lost, in a crash or to someone who edits or deletes from an older copy.
 8. If I have as many zeros as poles, and my zeros are all at one place on the real axis, every stage has as many zeros as poles.
+9. A delete that's refused changes nothing, and one that's accepted removes only that design.
 
 ## Other rules
 The owner has decided these five:
@@ -37,5 +37,8 @@ The rest:
 - The chosen ordering is one with the lowest peak, even when others would fit.
 - The stage that needs more bits first is the one whose pole has the most margin at risk, which the pages define. It counts the farthest move from the rounded pole, inward or outward, so for close poles it can be far from what the slopes suggest.
 - If rounding makes a stage unstable, or its numerator zero, the stages are shown unordered, with no peaks, and the download gets 409.
-- An edit from an older copy gets 409 and its form back. Saving that again replaces the newer design.
+- An edit from an older copy gets 409 and its form back. Saving that again replaces the newer design, and deleting from it removes that design.
+- A delete from an older copy gets 409 and the edit page, filled from the design as it's saved now, with a notice. Deleting from that page works, unless another save has landed.
+- A page that comes back for a mistake in a field has the revision that was sent, or none if none was.
+- A revision that isn't an integer, or doesn't fit in 64 bits, gets 400, even if the design doesn't exist.
 - The z-plane leaves out a zero that's outside the picture, which grows to hold a radius of up to 4.

@@ -32,7 +32,12 @@ A word stands for `word / 2^fraction_bits`, and a stage computes `y[n] = b0 x[n]
 | `GET /designs/ID/stages/N` | One stage's poles, sensitivities, coefficients and response |
 | `GET /designs/ID/coefficients.csv` | The final coefficients |
 | `GET /designs/ID/edit`, `POST /designs/ID` | Edit it. The post needs the form's `revision` |
-| `POST /designs/ID/delete` | Delete it |
+| `POST /designs/ID/delete` | Delete it. The post needs the `revision` too |
+
+A script's delete now needs the design's revision, as its edit does. That's the hidden `revision` field on the edit page, which starts at 0 and goes up by one with each edit. With any other revision, or none, the answer is 409 and nothing changes.
+
+    revision=$(curl -sf "$design/edit" | sed -n 's/.*name="revision" value="\([0-9]*\)".*/\1/p' | head -1)
+    curl -sf "$design/delete" -d revision="$revision"
 
 ## What's proved
 
@@ -58,7 +63,7 @@ Writing the rows as CSV, and the route's giving them the saved design and its he
 
 Of the saved designs:
 
-- **An edit is saved just when it was made from the current revision.** Otherwise nothing changes. That the form carries its revision to that check is only tested.
+- **An edit is saved, or a design deleted, just when that was asked from the current revision.** Otherwise nothing changes. That each page carries the right revision to that check, and what a refusal shows, are only tested.
 - **Every edit raises the revision,** in every route. This is also checked at each save.
 - **Adding, editing or deleting a design changes no other.** These proofs take the store's word for what it does with a row.
 
@@ -71,6 +76,6 @@ Of the saved designs:
 - That a pole's margin at risk covers every move that half a step can cause, and no more, against a search of the nearby coefficients.
 - The pages, including that their verdict, peaks and order are the stages' own.
 - That responses are reused until the filter changes, and that the pages and the download show what was last saved, even while others are reading.
-- That a saved design survives crashes, disk faults and edits made at the same time.
+- That a saved design survives crashes, disk faults, and edits and deletes made at the same time.
 
 The ranges of a design's numbers are checked as it's saved. So is the limit of 100,000 designs, which a test reaches with many clients at once. NOTES.md has the limits, and the choices made where the spec is silent.

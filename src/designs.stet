@@ -73,7 +73,10 @@ fn edit_page(status: u16, id: Str, fields: Fields, refusal: Refusal?) -> Respons
       <nav><a href="/designs/{id}">Show the saved design</a></nav>
       {fields.html("/designs/{id}", refusal)}
       <details><summary>Delete this design</summary>
-      <form method="post" action="/designs/{id}/delete"><button>Delete it for good</button></form>
+      <form method="post" action="/designs/{id}/delete">
+      {fields.revision_input()}
+      <button>Delete it for good</button>
+      </form>
       </details>
       """,
   )
@@ -93,10 +96,18 @@ fn update(_: Anyone<NoLimit>, request: Request, id: Str, fields: Fields) -> Resp
   })
 }
 
-fn delete(_: Anyone<NoLimit>, request: Request, id: Str) -> Response {
+data Deletion is http.Form { revision: Int? = none }  // of the copy that its page shows
+
+fn delete(_: Anyone<NoLimit>, request: Request, id: Str, deletion: Deletion) -> Response {
   database.write(request, rules.no_caller(), (state, _) => {
-    if not state.designs.has(id) { fail error.not_found() }
-    state.delete(id)
-    http.redirect("/")
+    match state.delete(id, deletion.revision) {
+      :deleted => http.redirect("/")
+      :missing => fail error.not_found()
+      :outdated(current) => {
+        message = "Someone has saved this design since you opened it, so it wasn't deleted. "
+          + "Their version is below. Deleting again will remove it."
+        edit_page(409, id, Fields.of(current), Refusal { message })
+      }
+    }
   })
 }

@@ -66,6 +66,12 @@ fn read_word_length(text: Str) -> WordLength? { WordLength.of(try text.to_int())
 fn read_headroom(text: Str) -> Headroom? { Headroom.of(try Decibels.read(text)) }
 fn read_gain(text: Str) -> Gain? { Gain.of(try text.to_float()) }
 
+// A form that was sent with no revision comes back with none, since 0 is a real one.
+pub fn Fields.revision_input(self) -> Html {
+  value = if @revision is some(revision) { "{revision}" } else { "" }
+  "<input type=\"hidden\" name=\"revision\" value=\"{value}\">"
+}
+
 pub fn Fields.html(self, action: Href, refusal: Refusal? = none) -> Html {
   notice: Html = if refusal is some(why) {
     "<p class='notice bad' role='alert'>{why.message}</p>"
@@ -76,7 +82,7 @@ pub fn Fields.html(self, action: Href, refusal: Refusal? = none) -> Html {
   """
     {notice}
     <form method="post" action="{action}" class="design">
-    <input type="hidden" name="revision" value="{@revision else 0}">
+    {@revision_input()}
     <label>Name <input name="name" value="{@name}" required></label>
     <p>Put each root on a line, or separate them with commas. Write a conjugate pair as
     <code>0.9±0.3j</code> or <code>0.9+-0.3j</code>, or list both of its roots.</p>

@@ -323,7 +323,7 @@ test "a deleted design is gone, though its responses were cached" {
     path = saved(lowpass)
     other = saved(lowpass)
     expect download(path).status() == 200
-    expect anonymous().post("{path}/delete", "", :form).status() == 303
+    expect delete_with(path, "0").status() == 303
     expect download(path).status() == 404 and anonymous().get("{path}/edit").status() == 404
     expect submit(path, Fields { ..lowpass, revision: 0 }).status() == 404
     expect anonymous().post("{path}/delete", "", :form).status() == 404
@@ -427,9 +427,7 @@ test "whatever fails, a confirmed new design is kept, and a deletion takes no ot
   with_server(() => {
     kept = saved(loud)
     doomed = saved(loud)
-    (added, deleted) = simulate(() => {
-      (submit("/designs", coarse), anonymous().post("{doomed}/delete", "", :form))
-    })
+    (added, deleted) = simulate(() => { (submit("/designs", coarse), delete_with(doomed, "0")) })
 
     expect anonymous().get(kept).contains("12.042 dB")
     if added.end is :status(303) {
@@ -484,7 +482,7 @@ test "the pages and the download always show what was last saved" (actions: Acti
             == 409
         }
         :delete(slot) => if model.swap_remove(slot) is some(it) {
-          expect anonymous().post("{it.path}/delete", "", :form).status() == 303
+          expect delete_with(it.path, "{it.revision}").status() == 303
           expect download(it.path).status() == 404
         }
         :lose_power => {
@@ -557,7 +555,7 @@ fn tone_and_older_page() -> (Text, Reply) {
 fn expect_not_deleted(reply: Reply, pole: Str) {
   expect reply.status() == 409 and reply.contains("<h1>Edit design</h1>")
   expect between(reply.body, "role='alert'>", "</p>")
-    == "Someone has saved this design since you opened it, so it wasn't deleted. "
+    == "Someone has saved this design since you opened it, so it wasn&#39;t deleted. "
       + "Their version is below. Deleting again will remove it."
   expect reply.contains(">{pole}</textarea>")
 }

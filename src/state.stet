@@ -7,7 +7,7 @@ import ./filter { Filter }
 
 pub type Name = Text where 1 <= it.char_count() <= 100
 
-// `revision` counts the edits, so that one made from an older copy can be told apart.
+// `revision` counts the edits, so that an edit or a delete from an older copy can be told apart.
 pub data Design { name: Name, filter: Filter, revision: Int = 0 }
 
 // Only this module can change the designs, so every route keeps to the claims below.
@@ -35,10 +35,10 @@ pub fn State.add(edit self, id: Str, take design: Design) {
   @designs.insert(id, design)
 }
 
-pub type Outcome = saved | missing | outdated(Int)  // with the current revision
+pub type EditOutcome = saved | missing | outdated(Int)  // with the current revision
 
 // Saves an edit that was made from the copy that had revision `seen`.
-pub fn State.save_edit(edit self, id: Str, edited: Design, seen: Int?) -> Outcome {
+pub fn State.save_edit(edit self, id: Str, edited: Design, seen: Int?) -> EditOutcome {
   // An edit is saved just when it was made from the current copy, and otherwise nothing changes.
   spec was = (old @designs).row(id)
   claim (result is :saved) == (was is some(it) and seen == it.revision)
@@ -61,10 +61,26 @@ pub fn State.save_edit(edit self, id: Str, edited: Design, seen: Int?) -> Outcom
   :saved
 }
 
-pub fn State.delete(edit self, id: Str) {
-  claim @designs.row(id) is none and @designs.differs_only_at(old @designs, id)
+pub type DeleteOutcome = deleted | missing | outdated(Design)  // with the design as it's saved now
 
+// Deletes a design for someone whose copy of it had revision `seen`.
+pub fn State.delete(edit self, id: Str, seen: Int?) -> DeleteOutcome {
+  // A design is deleted just when the copy was the current one, and otherwise nothing changes.
+  spec was = (old @designs).row(id)
+  claim (result is :deleted) == (was is some(it) and seen == it.revision)
+  claim (result is :missing) == (was is none)
+  claim if result is :outdated(current) { identical(was, some(current)) }
+  claim result is :deleted or identical(self, old self)
+
+  // It's gone, and no other design is touched.
+  claim if result is :deleted {
+    @designs.row(id) is none and @designs.differs_only_at(old @designs, id)
+  }
+
+  current = @designs.get(id) else return :missing
+  if seen != current.revision { return :outdated(current) }
   @designs.remove(id)
+  :deleted
 }
 
 pub const database = saved_state.Database<State>.new()

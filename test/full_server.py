@@ -63,7 +63,7 @@ try:
 
     # A full server still takes edits, and a deletion makes room for just one design.
     assert post(client, saved[0], FORM + "&revision=0")[0] == 303
-    assert post(client, saved[1] + "/delete", "")[0] == 303
+    assert post(client, saved[1] + "/delete", "revision=0")[0] == 303
     assert [status for status, _ in add_designs(2)] == [303, 409]
 finally:
     stop(server)
