@@ -723,3 +723,21 @@ test "a save is only lost to a page that has shown it or warned of it" (presses:
     expect_shown(bystander, :first)
   })
 }
+
+// Returns where each row's "Edit" link goes, in the list's order.
+fn edit_links(list: Reply) -> List<Text> {
+  list.body.split_text("<li>").list()[1..].map(row => {
+    link = row.split_text("<a ").first_where(it => it.contains(">Edit</a></li>"))
+    "{between(link else "", "href='", "'") else "no link"}"
+  })
+}
+
+test "a design with an invisible name can be opened from the list" {
+  with_server(() => {
+    visible = saved(tone)
+    invisible = saved(Fields { ..tone, name: "\u{200B}\u{200B}" })
+    expect edit_links(anonymous().get("/")) == ["{invisible}/edit", "{visible}/edit"]
+    expect open_editor(invisible).contains("value=\"\u{200B}\u{200B}\"")
+    expect open_editor(visible).contains(`value="Tone"`)
+  })
+}
