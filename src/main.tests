@@ -2,6 +2,7 @@
 import tasks
 import server/scenarios { Reply, anonymous, checkpoint, power_loss, start }
 import ./form { Fields }
+import ./state { Name }
 
 with scenarios
 
@@ -75,6 +76,7 @@ test "a long list of designs comes in pages, newest first" {
     link = first.body.cut_text("/?from=").1 else panic("there's a second page")
     second = anonymous().get("/?from={link[..link.find_in(ascii_set("'\"")) else link.size]}")
     expect second.contains(paths[0]) and not second.contains(paths[1])
+    expect edit_links(first) + edit_links(second) == paths.reversed().map(path => "{path}/edit")
   })
 }
 
@@ -739,5 +741,25 @@ test "a design with an invisible name can be opened from the list" {
     expect edit_links(anonymous().get("/")) == ["{invisible}/edit", "{visible}/edit"]
     expect open_editor(invisible).contains("value=\"\u{200B}\u{200B}\"")
     expect open_editor(visible).contains(`value="Tone"`)
+  })
+}
+
+type Names = List<Name> where it.size <= 4
+
+test "whatever its name, each design's row has a link to its own edit page" (names: Names) {
+  with_server(() => {
+    var editors = List<Text>()
+    for name in names {
+      if name.is_blank() {
+        expect submit("/designs", Fields { ..tone, name }).status() == 400
+      } else {
+        editors.push("{saved(Fields { ..tone, name })}/edit")
+      }
+    }
+
+    expect edit_links(anonymous().get("/")) == editors.reversed()
+    for editor in editors {
+      expect anonymous().get(editor).contains("<h1>Edit design</h1>")
+    }
   })
 }
