@@ -27,6 +27,7 @@ The owner has decided these five:
 The rest:
 - A design has 1 to 16 stages, so at most 32 poles and 32 zeros, counting conjugates. The search for the best ordering doubles in cost with each stage.
 - A word has 2 to 32 bits, the headroom is 0 to 1000 dB, and a name has 1 to 100 characters. The gain and a root's parts are within ±1,000,000, and the gain isn't 0. The service keeps up to 100,000 designs.
+- A name may be made of invisible characters, so every row of the list has an "Edit" link beside it.
 - An ideal pole has to be inside the unit circle. A zero may be outside it.
 - A complex root needs its exact conjugate, which is either listed or given by ±.
 - The filter is gain × Π(1 − zero/z) / Π(1 − pole/z), so having fewer zeros than poles adds no delay. One stage takes a negative gain's sign.

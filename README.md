@@ -26,7 +26,7 @@ A word stands for `word / 2^fraction_bits`, and a stage computes `y[n] = b0 x[n]
 
 | Route | |
 |-|-|
-| `GET /` | The designs, newest first |
+| `GET /` | The designs, newest first, each with an "Edit" link |
 | `GET /designs/new`, `POST /designs` | Add a design |
 | `GET /designs/ID` | All of its stages, and whether they fit the headroom |
 | `GET /designs/ID/stages/N` | One stage's poles, sensitivities, coefficients and response |

@@ -30,7 +30,11 @@ fn list(_: Anyone, request: Request, cursor: Cursor) -> Response {
   })
 
   var items = List<Html>()
-  for (id, name) in found.items { items.push("<li><a href='/designs/{id}'>{name}</a></li>") }
+  for (id, name) in found.items {
+    // A name may have nothing to see or click.
+    items.push("<li><a href='/designs/{id}'>{name}</a> <a href='/designs/{id}/edit'>Edit</a></li>")
+  }
+
   var body: Html = if items.is_empty() {
     "<p>There are no designs yet.</p>"
   } else {

@@ -14,6 +14,7 @@
   .note { color: #566171; font-size: 13px; }
   .line { display: block; }
   nav > * { margin-right: .6rem; }
+  li > a { margin-right: .6rem; unicode-bidi: isolate; } /* so that a name can't reverse its Edit link */
   table { display: block; overflow-x: auto; border-collapse: collapse; font-variant-numeric: tabular-nums; }
   th, td { padding: .3rem .6rem; border-bottom: 1px solid #e3e7ec; text-align: right; vertical-align: top; white-space: nowrap; }
   td.remarks { text-align: left; white-space: normal; color: #9a3412; }
