@@ -1,14 +1,12 @@
 # Notes
 
 ## Open questions about the spec
-- **May the loser of a tie end up at a farther pole?** It may. With poles `-0.5, -0.5, 0.5` and zeros `0, 0.5±0.5j`, the pole 0.5 is equally near all the zeros and takes the lone one. That leaves the zero pair with the far poles, though the lone zero is just as near to those. So "never sent to a farther pole" in rule 3 is read as: evening out only settles a tie, and never beats a nearer match. A tie between equally even matches goes to whichever is found first, which can cost headroom. With poles `0.5±0.5j, -0.5±0.5j`, the zeros `±0.75j, -1, -1` peak at 3.4 dB, because `-1, -1` is left with the far poles, while their mirror image `±0.75j, 1, 1` peaks at 0 dB. The alternative is to settle a tie so that the other zeros get their nearest poles too, which would change some saved designs' downloads.
-- **Should a peak that equals the headroom fit?** It doesn't, since a reported peak is up to 0.002 dB over the true one. So even a plain wire, with the pole `0` and a gain of 1, is said to clip by 0.001 dB at a headroom of 0, and a blank gain at that headroom fits only if rounding lowers the peak. The alternative is to allow that much, and then a node that's really just over could be said to fit, against rule 4.
-- **Is a number the decimal that was typed, or the nearest float?** It's the float, and coefficients are worked out in floats. So a tie in decimals may not be one. At 5 bits, the poles `0.1±0.55j` have an a2 of 0.3125, halfway between the words 2 and 3, and get the odd one. Likewise `0.5376±0.8432j` is on the unit circle but is accepted, and then shown as unstable. The alternative is exact decimal arithmetic, which would instead miss a tie in floats that a script has printed.
+None.
 
 ## Rules that must always hold
 1. My coefficient is rounded to the nearest value that my word length can hold, with ties to even. One that's too large saturates, and never wraps.
 2. Each of my pole pairs and zero pairs is in exactly one stage, so the stages keep every pole and zero.
-3. A zero pair goes with its nearest pole pair, unless a zero pair that's at least as near has that one. My zero is never sent to a farther pole just to even out a stage.
+3. A zero pair goes with its nearest pole pair, unless a zero pair that's at least as near has that one. Evening out a stage only settles a tie, and never beats a nearer match.
 4. If the page says that my design fits, no node of the rounded filter peaks above my headroom, at any frequency.
 5. If no ordering fits, the page says so and gives the lowest achievable peak. A filter that rounding makes unstable or silent never counts as fitting.
 6. The pages and the download show my design as it's saved now, and never an earlier version.
@@ -17,12 +15,15 @@
 9. A delete that's refused changes nothing, and one that's accepted removes only that design.
 
 ## Other rules
-The owner has decided these five:
+The owner has decided these eight:
 - A design may give a gain, and without one the ideal filter is scaled to peak at 0 dB. Every stage takes an equal share.
 - The nodes are the outputs of the stages, as in direct form I, and the last stage's output is one of them.
 - Coefficients have two integer bits, counting the sign, so they cover -2 up to one step under 2.
 - If two zero pairs have the same nearest pole pair, the nearer one gets it, and the other gets the nearest that's left.
 - There are no accounts. Anyone who can reach the service can read and change every design.
+- The loser of a tie in nearness may end up at a farther pole. A tie between equally even matches goes to whichever is found first, which can cost headroom. With poles `0.5±0.5j, -0.5±0.5j`, the zeros `±0.75j, -1, -1` peak at 3.418 dB, while their mirror image `±0.75j, 1, 1` peaks at 0 dB.
+- The headroom is compared with the reported peak, with no allowance. A false alarm of 0.002 dB is better than a false "fits".
+- A number is the nearest float to what was typed, and coefficients are worked out in floats. So `0.5376±0.8432j`, which is on the unit circle in decimals, is accepted, and then shown as unstable.
 
 The rest:
 - A design has 1 to 16 stages, so at most 32 poles and 32 zeros, counting conjugates. The search for the best ordering doubles in cost with each stage.
@@ -34,7 +35,7 @@ The rest:
 - Real roots are made into pairs with their neighbors along the real axis, from the left, before zeros meet poles. Two pairs are as near as their nearest roots. A stage may have one pole or zero, or none.
 - Among equally near matches that want the same poles or the same zeros, one that gives its stage as many zeros as poles is made first. Distances are compared as floats, with no tolerance, so 0.3 is nearer to 0.1 than to 0.5.
 - A peak gain is the rounded filter's largest gain for a steady tone, from the input to that node. A transient can overshoot it.
-- A reported peak is never under the true one, and is less than 0.002 dB over it. The headroom is compared with the reported peak.
+- A reported peak is never under the true one, and is less than 0.002 dB over it.
 - The chosen ordering is one with the lowest peak, even when others would fit.
 - The stage that needs more bits first is the one whose pole has the most margin at risk, which the pages define. It counts the farthest move from the rounded pole, inward or outward, so for close poles it can be far from what the slopes suggest.
 - If rounding makes a stage unstable, or its numerator zero, the stages are shown unordered, with no peaks, and the download gets 409.

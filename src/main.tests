@@ -763,3 +763,25 @@ test "whatever its name, each design's row has a link to its own edit page" (nam
     }
   })
 }
+
+test "a tie between equally even matches may leave its loser at a farther pole" {
+  with_server(() => {
+    path = saved(Fields { ..tone, poles: "0.5±0.5j, -0.5±0.5j", zeros: "±0.75j, -1, -1", gain: "" })
+    expect fitting_peak(path) == 3.418
+  })
+}
+
+test "the headroom is compared with the reported peak, with no allowance" {
+  with_server(() => {
+    wire = anonymous().get(saved(Fields { ..tone, poles: "0", headroom: "0" }))
+    expect wire.contains("Clips: 0.001 dB over") and wire.contains("No ordering fits")
+  })
+}
+
+test "a number is the nearest float, so a tie in decimals may get the odd word" {
+  with_server(() => {
+    // In decimals, a2 is 0.3125, which is halfway between the words 2 and 3.
+    expect words_of(saved(Fields { ..tone, poles: "0.1±0.55j", word_length: "5" }))
+      == ["8,0,0,-2,3"]
+  })
+}
