@@ -638,8 +638,9 @@ test "a script's delete needs the current revision" {
 }
 
 test "of an edit and a delete at once, just one is done" {
+  count = each(1, 20)  // A short run can be tried in many more orders.
   with_server(() => {
-    paths = List.filled_by(20, _ => saved(tone))
+    paths = List.filled_by(count, _ => saved(tone))
     statuses = simulate(only: [], () => {
       paths.map(path => tasks.map_index(2, i => {
         if i == 0 {
