@@ -13,6 +13,8 @@ None.
 7. A design that I saved isn't lost, in a crash or to someone who edits or deletes from an older copy.
 8. If I have as many zeros as poles, and my zeros are all at one place on the real axis, every stage has as many zeros as poles.
 9. A delete that's refused changes nothing, and one that's accepted removes only that design.
+10. If I'm told that my design is within tolerance, it's so at every frequency.
+11. A row of the table of word lengths says just what my design's page and download would say if I saved that word length, and no word length shorter than the one that's named passes.
 
 ## Other rules
 The owner has decided these eight:
@@ -38,7 +40,13 @@ The rest:
 - A reported peak is never under the true one, and is less than 0.002 dB over it.
 - The chosen ordering is one with the lowest peak, even when others would fit.
 - The stage that needs more bits first is the one whose pole has the most margin at risk, which the pages define. It counts the farthest move from the rounded pole, inward or outward, so for close poles it can be far from what the slopes suggest.
-- If rounding makes a stage unstable, or its numerator zero, the stages are shown unordered, with no peaks, and the download gets 409.
+- If rounding makes a stage unstable, or its numerator zero, the stages are shown unordered, with no peaks, and the download gets 409. Such a filter has no error, and is never within tolerance. One that clips or saturates has an error as usual.
+- The tolerance is 0.01 to 100 dB and the depth is 1 to 120 dB, with up to three decimals. Blank or missing, in an edit too, they're 0.5 and 20, as they are for a design that was saved before there were such fields.
+- The floor is the whole ideal filter's peak less the depth. The error is the largest difference, at any frequency, between the whole filter's ideal and rounded gains in dB, once each is raised to the floor. A reported error is never under the true one, and is at most 0.01 dB over it.
+- A design is within tolerance when its reported error is at most its tolerance. If it isn't, its page has a warning above the headroom's notice, and it can still be downloaded.
+- A stage's own error is the filter's with that stage alone rounded, against the same floor. So a stage that works has one even if another is unstable or silent.
+- A word length passes when the filter works, fits the headroom and is within tolerance. Saturation is noted, and alone doesn't fail it.
+- The table of word lengths names the shortest that passes, and any longer ones that don't. If none passes, it names the shortest that's within tolerance, if there's one. It's reused while the design is unchanged, and no other page waits for it.
 - An edit from an older copy gets 409 and its form back. Saving that again replaces the newer design, and deleting from it removes that design.
 - A delete from an older copy gets 409 and the edit page, filled from the design as it's saved now, with a notice. Deleting from that page works, unless another save has landed.
 - A page that comes back for a mistake in a field has the revision that was sent, or none if none was.
