@@ -1,7 +1,10 @@
 // The form in which a design is entered.
 import markup
 import server/http
-import ./filter { Decibels, Filter, Gain, Headroom, Poles, Zeros }
+import ./filter {
+  Decibels, Depth, Filter, Gain, Headroom, Poles, Tolerance, Zeros, default_depth,
+  default_tolerance,
+}
 import ./fixed { WordLength }
 import ./roots { Root }
 import ./state { Design, Name }
@@ -14,6 +17,8 @@ pub data Fields is http.Form {
   word_length: Text = "",
   headroom: Text = "",
   gain: Text = "",
+  tolerance: Text = "",
+  depth: Text = "",
   revision: Int? = none,  // of the design that the form was filled from
 }
 
@@ -30,6 +35,8 @@ pub fn Fields.of(design: Design) -> Fields {
     word_length: "{filter.word_length}",
     headroom: filter.headroom.text().without_trailing_zeros(),
     gain: if filter.gain is some(gain) { "{gain}" } else { "" },
+    tolerance: filter.tolerance.text().without_trailing_zeros(),
+    depth: filter.depth.text().without_trailing_zeros(),
     revision: design.revision,
   }
 }
@@ -55,7 +62,15 @@ pub fn Fields.design(self) -> Design {
     fail Refusal { message: "The gain has to be blank, or a number within ±1000000 that isn't 0." }
   }
 
-  Design { name, filter: Filter { poles, zeros, word_length, headroom, gain } }
+  tolerance = read_tolerance(@tolerance.trim()) else fail Refusal {
+    message: "The tolerance has to be blank, or 0.01 to 100 dB, with up to three decimals.",
+  }
+
+  depth = read_depth(@depth.trim()) else fail Refusal {
+    message: "The depth has to be blank, or 1 to 120 dB, with up to three decimals.",
+  }
+
+  Design { name, filter: Filter { poles, zeros, word_length, headroom, gain, tolerance, depth } }
 }
 
 fn read_roots(label: Str, text: Str) -> Zeros {
@@ -65,6 +80,14 @@ fn read_roots(label: Str, text: Str) -> Zeros {
 fn read_word_length(text: Str) -> WordLength? { WordLength.of(try text.to_int()) }
 fn read_headroom(text: Str) -> Headroom? { Headroom.of(try Decibels.read(text)) }
 fn read_gain(text: Str) -> Gain? { Gain.of(try text.to_float()) }
+
+fn read_tolerance(text: Str) -> Tolerance? {
+  if text.is_empty() { default_tolerance } else { Tolerance.of(try Decibels.read(text)) }
+}
+
+fn read_depth(text: Str) -> Depth? {
+  if text.is_empty() { default_depth } else { Depth.of(try Decibels.read(text)) }
+}
 
 // A form that was sent with no revision comes back with none, since 0 is a real one.
 pub fn Fields.revision_input(self) -> Html {
@@ -94,6 +117,13 @@ pub fn Fields.html(self, action: Href, refusal: Refusal? = none) -> Html {
     <label>Word length, in bits <input name="word_length" value="{@word_length}" required></label>
     <label>Headroom, in dB <input name="headroom" value="{@headroom}" required></label>
     <label>Gain (blank for a peak of 0 dB) <input name="gain" value="{@gain}"></label>
+    </div>
+    <p>The tolerance is how far rounding may move the filter's gain, at any frequency, before you're
+    warned. The depth is how far under the ideal filter's peak you care: a gain that's lower than
+    that counts as being at that level.</p>
+    <div class="row">
+    <label>Tolerance, in dB (blank for 0.5) <input name="tolerance" value="{@tolerance}"></label>
+    <label>Depth, in dB (blank for 20) <input name="depth" value="{@depth}"></label>
     </div>
     <button>Save</button>
     </form>

@@ -40,7 +40,23 @@ test "a design's form gives the same design back" {
     ..valid(),
     headroom: each("0", "100", "6.020"),
     gain: each("", "-1.2345678901234567e-30"),
+    tolerance: each("", "0.01", "100"),
+    depth: each("", "1", "120", "20.001"),
   }.design()
 
   expect Fields.of(design).design() == design
+}
+
+test "a blank tolerance is 0.5 dB, and a blank depth 20" {
+  filter = Fields { ..valid(), tolerance: each("", " "), depth: each("", " ") }.design().filter
+  expect filter.tolerance == 0.5 and filter.depth == 20
+}
+
+test "the tolerance and the depth are written as the headroom is" {
+  typed = each(" 3.25 ", "+3", "3.", "3.0000", "3.0001", "3e0", "3,5", "3 dB", "nan")
+  as_headroom = refusal_of(Fields { ..valid(), headroom: typed })
+  expect refusal_of(Fields { ..valid(), tolerance: typed }).contains("tolerance")
+    == as_headroom.contains("headroom")
+  expect refusal_of(Fields { ..valid(), depth: typed }).contains("depth")
+    == as_headroom.contains("headroom")
 }

@@ -33,6 +33,8 @@ fn encoded(fields: Fields) -> Text {
     ("word_length", fields.word_length),
     ("headroom", fields.headroom),
     ("gain", fields.gain),
+    ("tolerance", fields.tolerance),
+    ("depth", fields.depth),
     ("revision", if fields.revision is some(revision) { "{revision}" } else { "" }),
   ]
 
@@ -784,5 +786,47 @@ test "a number is the nearest float, so a tie in decimals may get the odd word" 
     // In decimals, a2 is 0.3125, which is halfway between the words 2 and 3.
     expect words_of(saved(Fields { ..tone, poles: "0.1±0.55j", word_length: "5" }))
       == ["8,0,0,-2,3"]
+  })
+}
+
+fn field_in(page: Reply, name: Str) -> Text {
+  "{between(page.body, "name=\"{name}\" value=\"", "\"") else panic("the page has that field")}"
+}
+
+test "a tolerance or a depth that's out of range comes back as it was typed, and isn't saved" {
+  with_server(() => {
+    mistakes = ["0", "0.009", "100.001", "x"].map(tolerance => Fields {
+      ..tone,
+      tolerance,
+      depth: "30",
+    }) + ["0.999", "121"].map(depth => Fields { ..tone, tolerance: "2", depth })
+
+    path = saved(tone)
+    for fields in mistakes {
+      for reply in [submit("/designs", fields), submit(path, Fields { ..fields, revision: 0 })] {
+        expect reply.status() == 400 and reply.contains("has to be blank, or")
+        expect field_in(reply, "tolerance") == fields.tolerance
+        expect field_in(reply, "depth") == fields.depth
+      }
+    }
+
+    expect edit_links(anonymous().get("/")) == ["{path}/edit"]
+    expect revision_in(open_editor(path), path) == 0
+  })
+}
+
+test "a tolerance and a depth outlast a restart, and missing ones are 0.5 and 20" {
+  with_server(() => {
+    strict = saved(Fields { ..tone, tolerance: "0.01", depth: "120" })
+    plain = anonymous().post("/designs", "name=Plain&poles=0.5&word_length=16&headroom=6", :form)
+    power_loss()
+    start([])
+    for (path, tolerance, depth) in [
+      (strict, "0.01", "120"),
+      (plain.header("location"), "0.5", "20"),
+    ] {
+      editor = open_editor(path)
+      expect field_in(editor, "tolerance") == tolerance and field_in(editor, "depth") == depth
+    }
   })
 }

@@ -1,0 +1,40 @@
+#!/usr/bin/env python3
+"""Starts the built server on two designs that were saved before there was a tolerance or a depth."""
+import os, re, subprocess, tarfile
+from urllib.request import ProxyHandler, build_opener
+
+URL = os.environ["URL"]
+
+# What the program that saved them gave as their downloads.
+ROWS = {
+    "Baseline": ["1,16311,-32623,16311,-32622,16239,16,14,4.919,false,false"],
+    "Lowpass": [
+        "1,1000,-560,1000,-26214,13107,16,14,-1.422,false,false",
+        "2,1000,2000,1000,-22938,8397,16,14,-0.003,false,false",
+    ],
+}
+
+
+def get(path):
+    return build_opener(ProxyHandler({})).open(URL + path).read().decode()
+
+
+os.mkdir("data", 0o700)
+with tarfile.open(os.path.join(os.path.dirname(__file__), "old_data.tar.gz")) as archive:
+    for member in archive:
+        with open(os.path.join("data", member.name), "wb") as file:
+            file.write(archive.extractfile(member).read())
+
+server = subprocess.Popen([os.environ["PROGRAM"]], stdout=subprocess.PIPE)
+try:
+    assert server.stdout.readline().startswith(b"ready")
+    designs = {name: path for path, name in re.findall(r"<li><a href='([^']*)'>([^<]*)", get("/"))}
+    assert designs.keys() == ROWS.keys()
+    for name, path in designs.items():
+        editor = get(path + "/edit")
+        assert 'name="tolerance" value="0.5"' in editor and 'name="depth" value="20"' in editor
+        rows = get(path + "/coefficients.csv").splitlines()[1:]
+        assert [",".join(row.split(",")[:11]) for row in rows] == ROWS[name]
+finally:
+    server.terminate()
+    server.wait(30)
