@@ -4,9 +4,16 @@ import server/cached
 import server/http { Request }
 import ./cascade { Cascade }
 import ./curves { Curves }
-import ./filter { Filter }
+import ./deviation { Deviation }
+import ./filter { Decibels, Filter }
 
-pub data Analysis is Json { cascade: Cascade, curves: Curves }
+pub data Analysis is Json {
+  cascade: Cascade,
+  curves: Curves,
+  floor_db: F64,
+  deviation: Deviation?,          // There's none if the rounded filter doesn't work.
+  stage_errors: List<Decibels?>,  // with each stage alone rounded
+}
 
 // The cache's key is the whole filter, and the answer depends on nothing else. So an edit needs no
 // invalidation, and can't be answered from an earlier version. This isn't a `cached.Source`, since
@@ -19,7 +26,14 @@ pub fn of(request: Request, filter: Filter) -> Analysis {
   })
 }
 
-fn analyze(filter: Filter) -> Analysis uses nothing {
+pub fn analyze(filter: Filter) -> Analysis uses nothing {
   built = cascade.build(filter)
-  Analysis { curves: curves.of(built), cascade: built }
+  floor_db = deviation.floor_of(built, filter.depth)
+  Analysis {
+    curves: curves.of(built),
+    floor_db,
+    deviation: deviation.of_filter(built, floor_db),
+    stage_errors: List.filled_by(built.stages.size, at => deviation.of_stage(built, at, floor_db)),
+    cascade: built,
+  }
 }

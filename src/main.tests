@@ -1,6 +1,8 @@
 // These tests run the real server on a simulated network, disk and clock.
 import tasks
 import server/scenarios { Reply, anonymous, checkpoint, power_loss, start }
+import ./deviation { is_reported_for }
+import ./filter { Decibels }
 import ./form { Fields }
 import ./state { Name }
 
@@ -828,5 +830,99 @@ test "a tolerance and a depth outlast a restart, and missing ones are 0.5 and 20
       editor = open_editor(path)
       expect field_in(editor, "tolerance") == tolerance and field_in(editor, "depth") == depth
     }
+  })
+}
+
+// A high-pass filter, for 0.5 Hz at 500 Hz.
+const baseline = Fields {
+  ..lowpass,
+  name: "Baseline",
+  poles: "0.99555712±0.00442323j",
+  zeros: "1, 1",
+  gain: "0.99556697",
+}
+
+const narrow = Fields {
+  ..lowpass,
+  poles: "0.99493055±0.01203293j, 0.98796664±0.00494932j",
+  zeros: "-1, -1, -1, -1",
+  gain: "1.804e-9",
+}
+
+fn error_on(page: Reply) -> Decibels? {
+  Decibels.read(try between(page.body, "tolerance.</b> The error is ", " dB,"))
+}
+
+fn is_worst_near(page: Reply, frequency: F64, within: F64) -> Bool {
+  shown = between(page.body, "worst at the frequency ", ".\n") else return false
+  shown.to_float() is some(it) and it.is_near(frequency, within)
+}
+
+// Returns each notice's kind and its words in bold, from the top of the page.
+fn notices_on(page: Reply) -> List<Text> {
+  page.body.replace("\"", "'").split_text("<p class='notice").list()[1..].map(notice => {
+    "{notice.cut('\'').0.trim()}: {between(notice.cut_text("</p>").0, "<b>", "</b>") else ""}"
+  })
+}
+
+const fits_notice = "good: Every node is within the headroom."
+const warning_notice = "bad: Not within tolerance."
+const within_notice = "good: Within tolerance."
+
+test "a design that fits but has strayed gets a warning, above the headroom's notice" {
+  with_server(() => {
+    path = saved(baseline)
+    page = anonymous().get(path)
+    expect notices_on(page) == [warning_notice, fits_notice] and fitting_peak(path) == 4.919
+    expect is_reported_for(error_on(page), 20.730) and is_worst_near(page, 0.00032, 0.000005)
+
+    expect submit(path, Fields { ..baseline, depth: "3", revision: 0 }).status() == 303
+    shallow = anonymous().get(path)
+    expect is_reported_for(error_on(shallow), 7.513) and is_worst_near(shallow, 0.0010, 0.00005)
+  })
+}
+
+test "the depth decides whether a design is within tolerance, and an equal error is" {
+  with_server(() => {
+    smooth = Fields { ..lowpass, poles: "0.9", zeros: "", gain: "0.1", word_length: "8" }
+    for (depth, notice) in [("", warning_notice), ("40", warning_notice), ("3", within_notice)] {
+      expect notices_on(anonymous().get(saved(Fields { ..smooth, depth }))) == [notice, fits_notice]
+    }
+
+    error = error_on(anonymous().get(saved(smooth))) else panic("it has an error")
+    for (tolerance, notice) in [(error, within_notice), (error - 0.001, warning_notice)] {
+      page = anonymous().get(saved(Fields { ..smooth, tolerance: "{tolerance}" }))
+      expect notices_on(page) == [notice, fits_notice]
+    }
+  })
+}
+
+test "each stage's row and page show the error that it causes alone" {
+  with_server(() => {
+    path = saved(narrow)
+    page = anonymous().get(path)
+    expect is_reported_for(error_on(page), 3.521) and is_worst_near(page, 0.0, 0.0)
+    expect anonymous().get("{path}/stages/1").contains("<td>16221</td>")
+    cuts: List<Decibels> = [0.961, 3.491]
+    for position, cut in cuts {
+      stage = anonymous().get("{path}/stages/{position + 1}")
+      shown = between(stage.body, "alone were rounded: ", " dB") else panic("it has an error")
+      expect is_reported_for(Decibels.read(shown), cut)
+      expect between(page.body, ">Stage {position + 1}<", "</tr>") is some(row)
+        and row.contains("<td>{shown} dB</td>")
+    }
+  })
+}
+
+test "a broken filter has no error and isn't within any tolerance, but a saturated one has" {
+  with_server(() => {
+    for fields in [unstable, silent, Fields { ..narrow, word_length: "12" }] {
+      page = anonymous().get(saved(Fields { ..fields, tolerance: "100" }))
+      expect notices_on(page) == [warning_notice, "bad: The rounded filter doesn't work."]
+      expect error_on(page) is none
+    }
+
+    saturated = anonymous().get(saved(Fields { ..tone, gain: "3" }))
+    expect saturated.contains("b0 saturates.") and is_reported_for(error_on(saturated), 3.522)
   })
 }

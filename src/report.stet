@@ -3,6 +3,7 @@ import markup
 import ./analysis { Analysis }
 import ./biquad { Biquad }
 import ./cascade { Cascade }
+import ./deviation { Deviation }
 import ./filter { Decibels, Filter }
 import ./fixed
 import ./plot
@@ -24,7 +25,8 @@ pub fn overview(id: Str, filter: Filter, found: Analysis) -> Html {
       <td>{lines(poles.map(pole => point(pole.rounded)))}</td>
       <td>{lines(zeros_of(stage))}</td>
       <td>{lines(poles.map(pole => percent(pole.margin_at_risk())))}</td>
-      <td>{peak_text(built, position)}</td>
+      <td>{decibels(built.node_peak(position))}</td>
+      <td>{decibels(found.stage_errors[position])}</td>
       <td class="remarks">{lines(remarks)}</td>
       </tr>
       """)
@@ -38,15 +40,19 @@ pub fn overview(id: Str, filter: Filter, found: Analysis) -> Html {
 
   """
     <nav><a href="/designs/{id}/edit">Edit</a> {download}</nav>
+    {tolerance_notice(filter, found.deviation)}
     {verdict(filter, built)}
     <p>Words of {filter.word_length} bits, with {filter.word_length - 2} after the binary point.
     The headroom is {filter.headroom} dB. Each stage has a gain of {number(built.stage_gain)}.</p>
     <table>
     <tr><th></th><th>Ideal poles</th><th>Rounded poles</th><th>Zeros</th><th>Margin at risk</th>
-    <th>Peak at output</th><th></th></tr>
+    <th>Peak at output</th><th>Error alone</th><th></th></tr>
     {rows}
     </table>
     {margin_note}
+    <p class="note">The error is the most that rounding moves the filter's gain, at any frequency,
+    down to a floor {filter.depth} dB under the ideal peak. A stage's is what that would be if it
+    alone were rounded.</p>
     <div class="figures">
     {plot.plane(built.stages)}
     {plot.response(found.curves, built.stages.size - 1, filter.headroom)}
@@ -58,6 +64,24 @@ const margin_note: Html = """
   <p class="note">The margin at risk is about how far a pole's radius can move when each coefficient
   is off by half a step, as a share of its distance from the unit circle.</p>
   """
+
+fn tolerance_notice(filter: Filter, found: Deviation?) -> Html {
+  worst = found else return """
+    <p class="notice bad"><b>Not within tolerance.</b>
+    The rounded filter is unstable or silent, so it has no error to measure.</p>
+    """
+
+  details: Html = """
+    The error is {worst.error} dB, and is worst at the frequency {worst.frequency.without_exponent()}.
+    The tolerance is {filter.tolerance} dB.
+    """
+
+  if deviation.is_within(worst.error, filter.tolerance) {
+    "<p class='notice good'><b>Within tolerance.</b> {details}</p>"
+  } else {
+    "<p class='notice bad'><b>Not within tolerance.</b> {details}</p>"
+  }
+}
 
 fn verdict(filter: Filter, built: Cascade) -> Html {
   choice = built.choice else return """
@@ -125,8 +149,9 @@ pub fn stage_page(id: Str, filter: Filter, found: Analysis, position: Size) -> H
   """
     {stage_links(id, built.stages.size, position)}
     {notices}
-    <p>Peak gain at this stage's output: {peak_text(built, position)}.
+    <p>Peak gain at this stage's output: {decibels(built.node_peak(position))}.
     The headroom is {filter.headroom} dB.</p>
+    <p>Error if this stage alone were rounded: {decibels(found.stage_errors[position])}.</p>
     <h2>Poles</h2>
     {pole_table(sensitivity.poles_of(stage))}
     <div class="figures">{plot.plane([stage])}{plot.close_up(stage)}</div>
@@ -203,8 +228,8 @@ fn zeros_of(stage: Biquad) -> List<Text> {
   if texts.is_empty() { ["None"] } else { texts }
 }
 
-fn peak_text(built: Cascade, position: Size) -> Text {
-  if built.node_peak(position) is some(peak) { "{peak} dB" } else { "not computed" }
+fn decibels(amount: Decibels?) -> Text {
+  if amount is some(it) { "{it} dB" } else { "not computed" }
 }
 
 fn lines(texts: [Text]) -> Html { Html.join(texts.map(text => line(text))) }

@@ -1,6 +1,5 @@
 import json
-import ./curves
-import ./filter { Gain, Headroom }
+import ./filter { Depth, Gain, Headroom, Tolerance }
 import ./fixed { WordLength }
 import ./roots { Part, Root }
 
@@ -15,11 +14,6 @@ test "a point is shown with the sign of each part" {
   expect point(Point { re: -0.5, im: 0.0 }) == "-0.50000000"
 }
 
-fn analyzed(filter: Filter) -> Analysis {
-  built = cascade.build(filter)
-  Analysis { curves: curves.of(built), cascade: built }
-}
-
 test "each row and each stage's page has that stage's own roots, peak and warnings" {
   // The stage with no poles is paired last, but has to run first.
   filter = Filter {
@@ -30,7 +24,7 @@ test "each row and each stage's page has that stage's own roots, peak and warnin
     gain: 0.25,
   }
 
-  found = analyzed(filter)
+  found = analysis.analyze(filter)
   rows = overview("id", filter, found).into_text().split_text("<tr>").map(row => "{row}")[2..]
   pages = [0, 1].map(position => stage_page("id", filter, found, position).into_text())
   for (first, second) in [(rows[0], rows[1]), (pages[0], pages[1])] {
@@ -46,7 +40,7 @@ test "each row and each stage's page has that stage's own roots, peak and warnin
 
 test "a double pole is shown as having no slopes" {
   filter = Filter { poles: roots.parse("0.5, 0.5"), zeros: [], word_length: 8, headroom: 6 }
-  expect stage_page("id", filter, analyzed(filter), 0).into_text().count("Unbounded") == 2
+  expect stage_page("id", filter, analysis.analyze(filter), 0).into_text().count("Unbounded") == 2
 }
 
 // A pole's radius and angle, which reach the origin, the real axis and the edge of the circle.
@@ -75,6 +69,8 @@ test "any design can be cached and shown, and is only said to fit if no node cli
   word_length: WordLength,
   headroom: Headroom,
   gain: Gain?,
+  tolerance: Tolerance,
+  depth: Depth,
 ) {
   filter = Filter {
     poles: poles.map(((radius, turn)) => pole_at(radius.value, turn)),
@@ -86,10 +82,12 @@ test "any design can be cached and shown, and is only said to fit if no node cli
     word_length,
     headroom,
     gain,
+    tolerance,
+    depth,
   }
 
   // The cache keeps its keys and its answers as JSON.
-  found = analyzed(filter)
+  found = analysis.analyze(filter)
   expect json.decode<Filter>(json.encode(filter)) == filter
   expect json.decode<Analysis>(json.encode(found)) == found
 
@@ -100,6 +98,10 @@ test "any design can be cached and shown, and is only said to fit if no node cli
   expect page.contains("No ordering fits") == over.has(true)
   expect page.contains("within the headroom") == (not peaks.is_empty() and not over.has(true))
   if peaks.max() is some(peak) { expect page.contains("peak is {Decibels.units(peak)} dB") }
+  expect (found.deviation is none) == peaks.is_empty()
+  is_within = found.deviation is some(it) and it.error <= tolerance
+  expect page.contains("<b>Within tolerance.") == is_within
+  expect page.contains("<b>Not within tolerance.") == not is_within
   for position in 0..found.cascade.stages.size {
     shown = stage_page("id", filter, found, position).into_text()
     expect shown.contains("Clips:") == (over.get(position) == true) and not shown.contains("NaN")
@@ -124,11 +126,12 @@ test "each number is under its own heading" {
     gain: 0.26,
   }
 
-  // The rounded denominator is z² - 7/16 z - 1/4, and the gain at DC is 1.6.
-  found = analyzed(filter)
+  // The rounded denominator is z² - 7/16 z - 1/4, and the gain at DC is 1.6. The true error is
+  // 0.501 dB.
+  found = analysis.analyze(filter)
   expect table_rows(overview("id", filter, found)) == [
-    "| Ideal poles | Rounded poles | Zeros | Margin at risk | Peak at output | |",
-    "Stage 1 | 0.76000000 -0.30000000 | 0.76450779 -0.32700779 | -1.00000000 | 21.45% 5.462% | 4.084 dB | Needs more bits first. |",
+    "| Ideal poles | Rounded poles | Zeros | Margin at risk | Peak at output | Error alone | |",
+    "Stage 1 | 0.76000000 -0.30000000 | 0.76450779 -0.32700779 | -1.00000000 | 21.45% 5.462% | 4.084 dB | 0.504 dB | Needs more bits first. |",
   ]
 
   expect table_rows(stage_page("id", filter, found, 0)) == [
@@ -152,7 +155,7 @@ test "a stage's page draws the response at its own output, and the overview the 
     headroom: 6,
   }
 
-  found = analyzed(filter)
+  found = analysis.analyze(filter)
   charts = [0, 1, 2].map(node => plot.response(found.curves, node, filter.headroom).into_text())
   expect overview("id", filter, found).into_text().contains(charts[2])
   for position, chart in charts {
