@@ -232,9 +232,9 @@ test "the download has each stage's words, in the chosen order" {
     expect sheet.header("content-type").starts_with("text/csv")
     expect sheet.header("content-disposition").contains("coefficients.csv")
     expect sheet.body.lines() == [
-      "stage,b0,b1,b2,a1,a2,word_length,fraction_bits,peak_db,clips,saturates",
-      "1,32,0,-32,0,0,8,6,0.001,false,false",
-      "2,32,0,8,0,63,8,6,27.605,true,false",
+      "stage,b0,b1,b2,a1,a2,word_length,fraction_bits,peak_db,clips,saturates,error_db,strays",
+      "1,32,0,-32,0,0,8,6,0.001,false,false,2.103,true",
+      "2,32,0,8,0,63,8,6,27.605,true,false,2.103,true",
     ]
   })
 }
@@ -243,7 +243,7 @@ test "the download marks a saturated stage" {
   with_server(() => {
     sheet = download(saved(Fields { ..loud, zeros: "-1, -1", word_length: "32", headroom: "40" }))
     expect sheet.body.lines()[1]
-      == "1,1073741824,2147483647,1073741824,-805306368,0,32,30,24.084,false,true"
+      == "1,1073741824,2147483647,1073741824,-805306368,0,32,30,24.084,false,true,0.003,false"
   })
 }
 
@@ -444,23 +444,32 @@ test "whatever fails, a confirmed new design is kept, and a deletion takes no ot
   })
 }
 
-// Each differs from the first in one field, so they'd share an answer if the cache left that out.
+// Its true error is 0.584 dB, or 0.284 dB with a depth of 3.
+const smooth = Fields { ..loud, poles: "0.9", gain: "0.1", word_length: "8" }
+
+// Each differs from `first` or `strayed` in one field, so they'd share an answer if the cache left
+// that out.
 table Version | fields: Fields                      | row: Str {
-  first       | loud                                | "1,16384,0,0,-12288,0,16,14,12.042,true,false"
-  poles       | Fields { ..loud, poles: "0.5" }     | "1,16384,0,0,-8192,0,16,14,6.022,true,false"
-  zeros       | Fields { ..loud, zeros: "0.75" }    | "1,16384,-12288,0,-12288,0,16,14,0.001,false,false"
-  bits        | Fields { ..loud, word_length: "8" } | "1,64,0,0,-48,0,8,6,12.042,true,false"
-  headroom    | Fields { ..loud, headroom: "13" }   | "1,16384,0,0,-12288,0,16,14,12.042,false,false"
-  sign        | Fields { ..loud, gain: "-1" }       | "1,-16384,0,0,-12288,0,16,14,12.042,true,false"
+  first       | loud                                | "1,16384,0,0,-12288,0,16,14,12.042,true,false,0.003,false"
+  poles       | Fields { ..loud, poles: "0.5" }     | "1,16384,0,0,-8192,0,16,14,6.022,true,false,0.003,false"
+  zeros       | Fields { ..loud, zeros: "0.75" }    | "1,16384,-12288,0,-12288,0,16,14,0.001,false,false,0.003,false"
+  bits        | Fields { ..loud, word_length: "8" } | "1,64,0,0,-48,0,8,6,12.042,true,false,0.003,false"
+  headroom    | Fields { ..loud, headroom: "13" }   | "1,16384,0,0,-12288,0,16,14,12.042,false,false,0.003,false"
+  sign        | Fields { ..loud, gain: "-1" }       | "1,-16384,0,0,-12288,0,16,14,12.042,true,false,0.003,false"
+  strayed     | smooth                              | "1,6,0,0,-58,0,8,6,0.001,false,false,0.587,true"
+  tolerance   | Fields { ..smooth, tolerance: "1" } | "1,6,0,0,-58,0,8,6,0.001,false,false,0.587,false"
+  depth       | Fields { ..smooth, depth: "3" }     | "1,6,0,0,-58,0,8,6,0.001,false,false,0.287,false"
 }
 
 fn expect_shown(path: Str, version: Version) {
   expect download(path).body.lines()[1..] == [version.row]
-  [_, b0, b1, _, a1, _, _, _, peak, clips, _] =
-    version.row.split(',').list() else panic("a row has 11 cells")
+  [_, b0, b1, _, a1, _, _, _, peak, clips, _, error, strays] =
+    version.row.split(',').list() else panic("a row has 13 cells")
   overview = anonymous().get(path)
   expect overview.contains("peak is {peak} dB")
   expect overview.contains("Every node is within the headroom.") == (clips == "false")
+  expect overview.contains("The error is {error} dB")
+  expect overview.contains("Not within tolerance.") == (strays == "true")
   stage = anonymous().get("{path}/stages/1")
   expect [b0, b1, a1].all(word => stage.body.contains("<td>{word}</td>"))
   expect stage.contains("Clips:") == (clips == "true")
@@ -884,7 +893,6 @@ test "a design that fits but has strayed gets a warning, above the headroom's no
 
 test "the depth decides whether a design is within tolerance, and an equal error is" {
   with_server(() => {
-    smooth = Fields { ..lowpass, poles: "0.9", zeros: "", gain: "0.1", word_length: "8" }
     for (depth, notice) in [("", warning_notice), ("40", warning_notice), ("3", within_notice)] {
       expect notices_on(anonymous().get(saved(Fields { ..smooth, depth }))) == [notice, fits_notice]
     }
@@ -924,5 +932,24 @@ test "a broken filter has no error and isn't within any tolerance, but a saturat
 
     saturated = anonymous().get(saved(Fields { ..tone, gain: "3" }))
     expect saturated.contains("b0 saturates.") and is_reported_for(error_on(saturated), 3.522)
+  })
+}
+
+test "a design that has strayed can be downloaded, and every row says so" {
+  with_server(() => {
+    expect download(saved(baseline)).body
+      .lines()[1]
+      .starts_with("1,16311,-32623,16311,-32622,16239,16,14,4.919,false,false,")
+
+    for (fields, strays) in [
+      (baseline, true),
+      (narrow, true),
+      (Fields { ..narrow, tolerance: "4" }, false),
+    ] {
+      path = saved(fields)
+      error = error_on(anonymous().get(path)) else panic("it has an error")
+      rows = download(path).body.lines()[1..]
+      expect not rows.is_empty() and rows.all(row => row.ends_with(",{error},{strays}"))
+    }
   })
 }

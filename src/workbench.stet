@@ -38,7 +38,7 @@ fn show_stage(_: Anyone, request: Request, id: Str, number: Int) -> Response {
 
 fn download(_: Anyone, request: Request, id: Str) -> Response {
   filter = state.find(request, id).filter
-  sheet = firmware.sheet(analysis.of(request, filter).cascade, filter.headroom)
+  sheet = firmware.sheet(analysis.of(request, filter), filter)
     else fail error.conflict("Rounding leaves a stage unstable or silent, so there's no download.")
 
   sheets.download("coefficients.csv", sheet)
