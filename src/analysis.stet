@@ -3,13 +3,14 @@ import json { Json }
 import server/cached
 import server/http { Request }
 import ./cascade { Cascade }
-import ./curves { Curves }
+import ./curves { Curves, Output }
 import ./deviation { Deviation }
 import ./filter { Decibels, Filter }
 
 pub data Analysis is Json {
   cascade: Cascade,
   curves: Curves,
+  output: Output,
   floor_db: F64,
   deviation: Deviation?,          // There's none if the rounded filter doesn't work.
   stage_errors: List<Decibels?>,  // with each stage alone rounded
@@ -29,10 +30,12 @@ pub fn of(request: Request, filter: Filter) -> Analysis {
 pub fn analyze(filter: Filter) -> Analysis uses nothing {
   built = cascade.build(filter)
   floor_db = deviation.floor_of(built, filter.depth)
+  worst = deviation.of_filter(built, floor_db)
   Analysis {
     curves: curves.of(built),
+    output: curves.of_output(built, worst?.frequency),
     floor_db,
-    deviation: deviation.of_filter(built, floor_db),
+    deviation: worst,
     stage_errors: List.filled_by(built.stages.size, at => deviation.of_stage(built, at, floor_db)),
     cascade: built,
   }

@@ -18,13 +18,7 @@ pub data Curves is Json {
 }
 
 pub fn of(built: Cascade) -> Curves {
-  gain_db = 20.0 * built.stage_gain.log10()
-  ideal = built.stages.map(stage => response.ideal(stage.section, gain_db))
-  rounded: List<Transfer> = if built.choice is none {
-    []
-  } else {
-    built.stages.map(stage => response.rounded(stage))
-  }
+  (ideal, rounded) = transfers(built)
 
   // The even steps show the notches, and the others the resonances.
   var frequencies = List.filled_by(even_steps + 1, i => 0.5 * F64(i) / F64(even_steps))
@@ -37,6 +31,49 @@ pub fn of(built: Cascade) -> Curves {
     rounded: at_nodes(rounded, frequencies),
     frequencies,
   }
+}
+
+// Where a logarithmic axis of frequencies begins.
+pub const lowest_frequency = 0.00001
+
+const log_steps = 280
+
+// The whole filter's levels in dB, for a logarithmic axis.
+pub data Output is Json {
+  frequencies: List<F64>,
+  ideal: List<F64>,
+  rounded: List<F64>?,  // There's none if the rounded filter doesn't work.
+}
+
+// The samples include the frequency where the error is worst, so that the curves show all of it.
+pub fn of_output(built: Cascade, worst: F64?) -> Output {
+  (ideal, rounded) = transfers(built)
+  var frequencies = List.filled_by(log_steps, i => {
+    lowest_frequency * (0.5 / lowest_frequency).pow(F64(i) / F64(log_steps))
+  })
+
+  for stages in [ideal, rounded] {
+    frequencies.append(response.frequencies(stages, phase_step))
+    frequencies.append(stages.filter_map(stage => stage.notch()))
+  }
+
+  if worst is some(frequency) { frequencies.push(frequency) }
+  frequencies.retain(frequency => frequency >= lowest_frequency)
+  frequencies.sort_by(frequency => frequency)
+  frequencies.dedup()
+  Output {
+    ideal: at_nodes(ideal, frequencies).last() else panic("a filter has a stage"),
+    rounded: at_nodes(rounded, frequencies).last(),
+    frequencies,
+  }
+}
+
+// The ideal stages, and the rounded ones if they work.
+fn transfers(built: Cascade) -> (List<Transfer>, List<Transfer>) {
+  gain_db = 20.0 * built.stage_gain.log10()
+  ideal = built.stages.map(stage => response.ideal(stage.section, gain_db))
+  if built.choice is none { return (ideal, []) }
+  (ideal, built.stages.map(stage => response.rounded(stage)))
 }
 
 fn at_nodes(stages: [Transfer], frequencies: [F64]) -> List<List<F64>> {

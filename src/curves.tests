@@ -29,3 +29,23 @@ test "an unstable filter has only its ideal curves" {
   curves = of(cascade_of("0.999", 8))
   expect curves.ideal.size == 2 and curves.rounded == []
 }
+
+test "the output's curves cover the logarithmic axis, and reach a narrow notch's bottom" {
+  built = cascade.build(Filter {
+    poles: roots.parse("0.599994±0.799992j, 0.5"),
+    zeros: roots.parse("0.6±0.8j"),
+    word_length: 20,
+    headroom: 12,
+    gain: 1.0,
+  })
+
+  output = of_output(built, 0.123)
+  expect output.frequencies.first() == 0.00001 and output.frequencies.last() == 0.5
+  expect output.frequencies.has(0.123) and output.frequencies.is_sorted()
+  for levels in [output.ideal, output.rounded else panic("the stages work")] {
+    expect levels.size == output.frequencies.size and levels.min() is some(it) and it < -60.0
+    expect levels.first() == 6.02 and levels.last() == -3.52
+  }
+
+  expect of_output(cascade_of("0.999", 8), none).rounded is none
+}

@@ -2,7 +2,7 @@
 import markup
 import math { pi }
 import ./biquad { Biquad }
-import ./curves { Curves }
+import ./curves { Curves, Output, lowest_frequency }
 import ./filter { Headroom }
 import ./roots { Point }
 import ./sensitivity { Pole }
@@ -10,34 +10,32 @@ import ./sensitivity { Pole }
 const ideal_color = "#1a5fb4"
 const rounded_color = "#d9480f"
 
-const range_db = 120
-const tick_db = 20
-
 // The chart's area, in pixels.
 const left = 50.0
 const top = 10.0
 const width = 560.0
 const height = 288.0
 
+// A chart's axes. Its levels go down from `top_db`, in six ticks.
+data Axes { top_db: Int, tick_db: Int, is_logarithmic: Bool }
+
+const level_ticks = 6
+
 // The ideal and rounded responses at one stage's output.
 pub fn response(curves: Curves, node: Size, headroom: Headroom) -> Html {
   ideal = curves.ideal[node]
   rounded = curves.rounded.get(node)
   limit = F64(headroom.units) / 1000.0
-  top_db = top_of_chart(if rounded is some(levels) { ideal + levels } else { ideal }, limit)
+  axes = linear_axes(if rounded is some(levels) { ideal + levels } else { ideal }, limit)
 
-  var parts = grid(top_db)
-  if F64(top_db - range_db) <= limit <= F64(top_db) {
-    y = y_of(limit, top_db)
-    parts.push("""
-      <line x1="{px(left)}" x2="{px(left + width)}" y1="{px(y)}" y2="{px(y)}" stroke="#1c2430" stroke-dasharray="6 4"/>
-      <text x="{px(left + width - 4.0)}" y="{px(y - 4.0)}" text-anchor="end">headroom</text>
-      """)
+  var parts = axes.grid()
+  if F64(axes.bottom_db()) <= limit <= F64(axes.top_db) {
+    parts.push(axes.level_line(limit, "headroom"))
   }
 
-  parts.push(curve(curves.frequencies, ideal, top_db, ideal_color, 3))
+  parts.push(axes.curve(curves.frequencies, ideal, ideal_color, 3))
   if rounded is some(levels) {
-    parts.push(curve(curves.frequencies, levels, top_db, rounded_color, 1))
+    parts.push(axes.curve(curves.frequencies, levels, rounded_color, 1))
   }
 
   """
@@ -50,44 +48,114 @@ pub fn response(curves: Curves, node: Size, headroom: Headroom) -> Html {
 }
 
 // Leaves room for the headroom's line, unless that would squeeze the curves out.
-fn top_of_chart(levels: [F64], headroom_db: F64) -> Int {
+fn linear_axes(levels: [F64], headroom_db: F64) -> Axes {
   peak = levels.max() else panic("a curve has points")
   highest = if peak < headroom_db < peak + 40.0 { headroom_db } else { peak }
-  ticks = ((highest + 6.0) / F64(tick_db)).ceil().to_int() else panic("a level is finite")
-  ticks * tick_db
+  Axes { top_db: tick_above(highest + 6.0, 20), tick_db: 20, is_logarithmic: false }
 }
 
-fn x_of(frequency: F64) -> F64 { left + width * frequency / 0.5 }
+fn tick_above(level: F64, tick_db: Int) -> Int {
+  tick_db * ((level / F64(tick_db)).ceil().to_int() else panic("a level is finite"))
+}
+
+// The whole filter's ideal and rounded responses, with the floor and the error's worst frequency.
+pub fn log_response(output: Output, floor_db: F64, worst: F64?) -> Html {
+  axes = log_axes(output.ideal + (output.rounded else []), floor_db)
+  var parts = axes.grid()
+  parts.push(axes.curve(output.frequencies, output.ideal, ideal_color, 3))
+  if output.rounded is some(levels) {
+    parts.push(axes.curve(output.frequencies, levels, rounded_color, 1))
+  }
+
+  parts.push(axes.level_line(floor_db, "floor"))
+  if worst is some(frequency) {
+    parts.push(axes.frequency_line(max(frequency, lowest_frequency), "worst"))
+  }
+
+  """
+    <figure>
+    <svg viewBox="0 0 630 320" width="630" height="320" font-size="12" role="img" aria-label="Response on a logarithmic frequency axis">{parts}</svg>
+    <figcaption>The whole filter's gain in dB, on a logarithmic frequency axis:
+    <b class="ideal">ideal</b> and <b class="rounded">rounded</b>.</figcaption>
+    </figure>
+    """
+}
+
+// Has the finest ticks that show the peak and the floor, so that a small error can still be seen.
+fn log_axes(levels: [F64], floor_db: F64) -> Axes {
+  highest = max(levels.max() else panic("a curve has points"), floor_db)
+  var decade = 1
+  loop {
+    for tick_db in [decade, 2 * decade, 3 * decade, 5 * decade] {
+      room = F64(tick_db) / 4.0
+      axes = Axes { top_db: tick_above(highest + room, tick_db), tick_db, is_logarithmic: true }
+      if F64(axes.bottom_db()) <= floor_db - room { return axes }
+    }
+
+    decade *= 10
+  }
+}
+
+fn Axes.bottom_db(self) -> Int { @top_db - level_ticks * @tick_db }
+
+fn Axes.x_of(self, frequency: F64) -> F64 {
+  if not @is_logarithmic { return left + width * frequency / 0.5 }
+  left + width * (frequency / lowest_frequency).ln() / (0.5 / lowest_frequency).ln()
+}
 
 // A level that's under the chart runs along its bottom.
-fn y_of(level: F64, top_db: Int) -> F64 {
-  top + height * min((F64(top_db) - level) / F64(range_db), 1.0)
+fn Axes.y_of(self, level: F64) -> F64 {
+  top + height * min((F64(@top_db) - level) / F64(level_ticks * @tick_db), 1.0)
 }
 
-fn grid(top_db: Int) -> List<Html> {
+fn Axes.grid(self) -> List<Html> {
   var parts = List<Html>()
-  for level in top_db - range_db..=top_db by tick_db {
-    y = y_of(F64(level), top_db)
+  for tick in 0..=level_ticks {
+    level = @bottom_db() + tick * @tick_db
+    y = @y_of(F64(level))
     parts.push("""
       <line x1="{px(left)}" x2="{px(left + width)}" y1="{px(y)}" y2="{px(y)}" stroke="#e3e7ec"/>
       <text x="{px(left - 6.0)}" y="{px(y + 4.0)}" text-anchor="end">{level}</text>
       """)
   }
 
-  for tenths in 0..=5 {
-    frequency = F64(tenths) / 10.0
-    x = px(x_of(frequency))
+  frequencies = if @is_logarithmic {
+    [0.00001, 0.0001, 0.001, 0.01, 0.1, 0.5]
+  } else {
+    [0.0, 0.1, 0.2, 0.3, 0.4, 0.5]
+  }
+
+  for frequency in frequencies {
+    x = px(@x_of(frequency))
     parts.push("""
       <line x1="{x}" x2="{x}" y1="{px(top)}" y2="{px(top + height)}" stroke="#e3e7ec"/>
-      <text x="{x}" y="{px(top + height + 16.0)}" text-anchor="middle">{frequency}</text>
+      <text x="{x}" y="{px(top + height + 16.0)}" text-anchor="middle">{frequency.without_exponent()}</text>
       """)
   }
 
   parts
 }
 
-fn curve(frequencies: [F64], levels: [F64], top_db: Int, color: Str, thickness: Int) -> Html {
-  points = List.filled_by(levels.size, i => (x_of(frequencies[i]), y_of(levels[i], top_db)))
+fn Axes.level_line(self, level: F64, label: Str) -> Html {
+  y = @y_of(level)
+  """
+    <line x1="{px(left)}" x2="{px(left + width)}" y1="{px(y)}" y2="{px(y)}" stroke="#1c2430" stroke-dasharray="6 4"/>
+    <text x="{px(left + width - 4.0)}" y="{px(y - 4.0)}" text-anchor="end">{label}</text>
+    """
+}
+
+// The label goes on the side that has more room.
+fn Axes.frequency_line(self, frequency: F64, label: Str) -> Html {
+  x = @x_of(frequency)
+  (offset, anchor) = if x < left + width / 2.0 { (4.0, "start") } else { (-4.0, "end") }
+  """
+    <line x1="{px(x)}" x2="{px(x)}" y1="{px(top)}" y2="{px(top + height)}" stroke="#1c2430" stroke-dasharray="2 3"/>
+    <text x="{px(x + offset)}" y="{px(top + 11.0)}" text-anchor="{anchor}">{label}</text>
+    """
+}
+
+fn Axes.curve(self, frequencies: [F64], levels: [F64], color: Str, thickness: Int) -> Html {
+  points = List.filled_by(levels.size, i => (@x_of(frequencies[i]), @y_of(levels[i])))
   polyline(points, color, thickness)
 }
 

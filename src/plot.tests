@@ -44,3 +44,36 @@ test "the close-up is centered on the ideal pole, and shows where it moved" {
   expect svg.contains("155,155 165,165") and svg.contains("153,164 167,164")
   expect close_up(stage("", "-1")).text() == ""
 }
+
+const falling = Output {
+  frequencies: [0.00001, 0.001, 0.5],
+  ideal: [0.0, -10.0, -500.0],
+  rounded: [3.0, -10.0, -20.0],
+}
+
+test "the logarithmic chart draws both curves to scale, from 0.00001 to 0.5, above the floor" {
+  // It has 5 dB to a tick of 48 pixels, from 5 dB down, and 119.2 pixels to a decade.
+  svg = log_response(falling, -20.0, 0.001).into_text()
+  expect svg.contains("50,58 288.4,154 610,298") and svg.contains("50,29.2 288.4,154 610,250")
+  expect svg.contains(`y1="250" y2="250" stroke="#1c2430"`) and svg.contains(">floor<")
+  expect svg.contains(`x="50" y="314" text-anchor="middle">0.00001<`)
+  expect svg.contains(`x="610" y="314" text-anchor="middle">0.5<`)
+}
+
+test "the worst frequency is marked, at the left edge if it's lower" {
+  (worst, x) = each((0.001, 288.4), (0.5, 610.0), (0.00001, 50.0), (1e-7, 50.0), (0.0, 50.0))
+  svg = log_response(falling, -20.0, worst).into_text()
+  expect svg.contains("x1=\"{x}\" x2=\"{x}\" y1=\"10\" y2=\"298\" stroke=\"#1c2430\"")
+  expect svg.contains(">worst<")
+}
+
+test "a broken filter's logarithmic chart has just the ideal curve and the floor" {
+  svg = log_response(Output { ..falling, rounded: none }, -20.0, none).into_text()
+  expect svg.count("<polyline") == 1 and svg.contains(">floor<") and not svg.contains(">worst<")
+}
+
+test "the logarithmic chart holds the peak and the floor, however far apart they are" {
+  floor_db = each(-3_000.0, -120.0, -1.0, 2.5, 400.0)
+  axes = log_axes([-10_000.0, 3.0], floor_db)
+  expect [3.0, floor_db].all(level => level < F64(axes.top_db)) and floor_db > F64(axes.bottom_db())
+}

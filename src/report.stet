@@ -56,6 +56,7 @@ pub fn overview(id: Str, filter: Filter, found: Analysis) -> Html {
     <div class="figures">
     {plot.plane(built.stages)}
     {plot.response(found.curves, built.stages.size - 1, filter.headroom)}
+    {plot.log_response(found.output, found.floor_db, found.deviation?.frequency)}
     </div>
     """
 }

@@ -162,3 +162,21 @@ test "a stage's page draws the response at its own output, and the overview the 
     expect stage_page("id", filter, found, position).into_text().contains(chart)
   }
 }
+
+test "the overview's logarithmic chart has the design's own floor and worst frequency" {
+  filter = Filter {
+    poles: roots.parse("0.9"),
+    zeros: [],
+    word_length: 8,
+    headroom: 6,
+    gain: 0.1,
+    depth: 15,
+  }
+
+  found = analysis.analyze(filter)
+  worst = found.deviation?.frequency else panic("the stage works")
+  expect found.floor_db.is_near(-15.0, 0.002) and found.output.frequencies.has(worst)
+  expect overview("id", filter, found)
+    .into_text()
+    .contains(plot.log_response(found.output, found.floor_db, worst).into_text())
+}

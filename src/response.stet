@@ -89,6 +89,13 @@ pub fn Transfer.level(self, frequency: F64) -> F64 {
   @gain_db + @numerator.level(frequency) - @denominator.level(frequency)
 }
 
+// The frequency at which its zeros make a notch, if they do.
+pub fn Transfer.notch(self) -> F64? {
+  Quadratic { at_dc, at_nyquist, .. } = @numerator
+  if at_dc * at_nyquist <= 0.0 { return none }
+  (at_dc / at_nyquist).sqrt().atan() / pi
+}
+
 // Returns rising frequencies from 0 to 0.5, between which the phase turns by at most `step`.
 pub fn frequencies(stages: [Transfer], step: F64) -> List<F64> {
   var found: List<F64> = [0.0], phase = 0.0
