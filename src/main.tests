@@ -4,6 +4,7 @@ import server/scenarios { Reply, anonymous, checkpoint, power_loss, start }
 import ./deviation { is_reported_for }
 import ./filter { Decibels }
 import ./form { Fields }
+import ./report { rows_in }
 import ./state { Name }
 
 with scenarios
@@ -121,6 +122,7 @@ test "a design or a stage that doesn't exist isn't found" {
     for missing in [
       "/designs/nothing",
       "/designs/nothing/stages/1",
+      "/designs/nothing/word-lengths",
       "{path}/stages/0",
       "{path}/stages/3",
     ] {
@@ -456,8 +458,8 @@ table Version | fields: Fields                      | row: Str {
   bits        | Fields { ..loud, word_length: "8" } | "1,64,0,0,-48,0,8,6,12.042,true,false,0.003,false"
   headroom    | Fields { ..loud, headroom: "13" }   | "1,16384,0,0,-12288,0,16,14,12.042,false,false,0.003,false"
   sign        | Fields { ..loud, gain: "-1" }       | "1,-16384,0,0,-12288,0,16,14,12.042,true,false,0.003,false"
-  strayed     | smooth                              | "1,6,0,0,-58,0,8,6,0.001,false,false,0.587,true"
-  tolerance   | Fields { ..smooth, tolerance: "1" } | "1,6,0,0,-58,0,8,6,0.001,false,false,0.587,false"
+  strayed     | smooth                              | "1,6,0,0,-58,0,8,6,0.001,false,false,0.586,true"
+  tolerance   | Fields { ..smooth, tolerance: "1" } | "1,6,0,0,-58,0,8,6,0.001,false,false,0.586,false"
   depth       | Fields { ..smooth, depth: "3" }     | "1,6,0,0,-58,0,8,6,0.001,false,false,0.287,false"
 }
 
@@ -576,7 +578,13 @@ fn expect_not_deleted(reply: Reply, pole: Str) {
 }
 
 fn expect_gone(path: Str) {
-  for page in [path, "{path}/edit", "{path}/stages/1", "{path}/coefficients.csv"] {
+  for page in [
+    path,
+    "{path}/edit",
+    "{path}/stages/1",
+    "{path}/word-lengths",
+    "{path}/coefficients.csv",
+  ] {
     expect anonymous().get(page).status() == 404
   }
 }
@@ -951,5 +959,154 @@ test "a design that has strayed can be downloaded, and every row says so" {
       rows = download(path).body.lines()[1..]
       expect not rows.is_empty() and rows.all(row => row.ends_with(",{error},{strays}"))
     }
+  })
+}
+
+fn open_table(path: Str) -> Reply { anonymous().get("{path}/word-lengths") }
+
+// Returns the cells of a word length's row: its bits, error, peak and remarks.
+fn row_for(table_page: Reply, bits: Int) -> List<Text> {
+  rows_in(table_page.body)[bits - 1].split('|').map(cell => "{cell.trim()}")[..4]
+}
+
+test "the table leads from a warning to a word length that passes" {
+  with_server(() => {
+    path = saved(baseline)
+    expect anonymous().get(path).contains("href=\"{path}/word-lengths\"")
+    before = open_table(path)
+    expect before.contains("passes is 19 bits.</b>") and before.contains("don't pass: 22, 23, 24.")
+    expect rows_in(before.body).size == 32 and revision_in(open_editor(path), path) == 0
+    for bits in 2..=32 {
+      row = row_for(before, bits)
+      expect row[0] == if bits == 16 { "16 (saved)" } else { "{bits}" }
+      expect row[3].contains("Doesn't work") == (bits <= 14)
+      expect row[3].contains("Not within tolerance.") == (bits is 15..=18 | 22..=24)
+      expect row[3].contains("Passes.") == (bits is 19..=21 | 25..=32)
+    }
+
+    longer = Fields { ..baseline, word_length: "19" }
+    expect submit(path, Fields { ..longer, revision: 0 }).status() == 303
+    page = anonymous().get(path)
+    expect notices_on(page) == [within_notice, fits_notice]
+      and is_reported_for(error_on(page), 0.229)
+    expect page.contains("The error is {row_for(before, 19)[1]},")
+    expect page.contains("peak is {row_for(before, 19)[2]},")
+    expect download(path).body.lines()[1].ends_with(",false")
+    expect row_for(open_table(path), 19)[0] == "19 (saved)"
+
+    expect submit(path, Fields { ..longer, tolerance: "0.1", revision: 1 }).status() == 303
+    expect notices_on(anonymous().get(path)) == [warning_notice, fits_notice]
+    expect open_table(path).contains("passes is 25 bits.")
+  })
+}
+
+test "a broken design links to its table, which still names a word length" {
+  with_server(() => {
+    path = saved(Fields { ..narrow, word_length: "12" })
+    expect download(path).status() == 409 and anonymous().get(path).contains("{path}/word-lengths")
+    expect open_table(path).contains("passes is 20 bits.</b> No longer one fails.")
+  })
+}
+
+test "the table says so if no word length passes" {
+  with_server(() => {
+    clipping = open_table(saved(Fields { ..tone, headroom: "3" }))
+    expect notices_on(clipping) == ["bad: No word length passes."]
+    expect clipping.contains("The shortest that's within tolerance is 3 bits")
+    expect row_for(clipping, 2)[3] == "Not within tolerance."
+    expect row_for(clipping, 3)[3] == "Doesn't fit the headroom."
+    expect open_table(saved(Fields { ..tone, gain: "3" }))
+      .contains("passes.</b> None is within tolerance.")
+  })
+}
+
+test "each row says what the page and the download say once its word length is saved" {
+  fields = each(
+    Fields { ..baseline, headroom: "1", depth: "40", tolerance: "2" },
+    Fields { ..lowpass, zeros: "-1, -1, ±9j", gain: "0.001", headroom: "14" },
+    Fields { ..tone, poles: "0.98", gain: "2", headroom: "40" },
+  )
+
+  with_server(() => {
+    path = saved(fields)
+    table_page = open_table(path)
+    for bits in 2..=32 {
+      expect submit(path, Fields { ..fields, word_length: "{bits}", revision: bits - 2 }).status()
+        == 303
+      (page, sheet) = (anonymous().get(path), download(path))
+      [_, error, peak, remarks] = row_for(table_page, bits) else panic("a row has four cells")
+      expect remarks.contains("Passes.")
+        == (notices_on(page).first_items(2) == [within_notice, fits_notice])
+      expect remarks.contains("unstable") == page.contains("Unstable:")
+      expect remarks.contains("silent") == page.contains("Silent:")
+      expect remarks.contains("saturates") == page.contains("saturates.")
+      expect remarks.contains("Doesn't work") == (sheet.status() == 409)
+      if sheet.status() == 409 {
+        expect error == "not computed" and peak == "not computed"
+        continue
+      }
+
+      expect page.contains("The error is {error},") and page.contains("peak is {peak},")
+      rows = sheet.body.lines()[1..].map(row => row.split(',').map(cell => "{cell}"))
+      expect remarks.contains("headroom") == rows.any(row => row[9] == "true")
+      expect rows.all(
+        row => "{row[11]} dB" == error and row[12] == "{remarks.contains("tolerance")}"
+      )
+    }
+  })
+}
+
+fn tables_in(steps: fn()) -> Int {
+  since = checkpoint()
+  steps()
+  since.log_lines().count(line => line.contains("tried 31 word lengths"))
+}
+
+test "a table is computed once for all its readers, and not for any other page" {
+  with_server(() => {
+    path = saved(smooth)
+    expect tables_in(() => expect_shown(path, :strayed)) == 0
+    count = tables_in(() => {
+      pages = tasks.map_index(4, _ => open_table(path).body)
+      expect pages.all(page => page == pages[0] and page.contains("8 (saved)"))
+      expect submit(path, Fields { ..smooth, name: "Renamed", revision: 0 }).status() == 303
+      expect open_table(path).contains("<h1>Renamed: word lengths</h1>")
+    })
+
+    expect count == 1
+  })
+}
+
+test "the table follows an edit to any part of the filter" {
+  with_server(() => {
+    path = saved(smooth)
+    for revision, version in Version.all {
+      expect submit(path, Fields { ..version.fields, revision }).status() == 303
+      [_, _, _, _, _, _, bits, _, peak, clips, _, error, strays] =
+        version.row.split(',').list() else panic("a row has 13 cells")
+      row = row_for(open_table(path), bits.to_int() else panic("it's a number"))
+      expect row[..3] == ["{bits} (saved)", "{error} dB", "{peak} dB"]
+      expect row[3].contains("headroom") == (clips == "true")
+      expect row[3].contains("tolerance") == (strays == "true")
+    }
+  })
+}
+
+test "a reader who is still waiting for the old table doesn't bring it back" {
+  with_server(() => {
+    path = saved(Fields { ..tone, headroom: "3" })
+    simulate(only: [], () => {
+      _ = tasks.map_index(3, i => {
+        if i == 1 {
+          expect submit(path, Fields { ..tone, revision: 0 }).status() == 303
+        }
+
+        page = open_table(path)
+        expect page.contains("passes is 3 bits.")
+          or (i != 1 and page.contains("No word length passes."))
+      })
+    })
+
+    expect open_table(path).contains("passes is 3 bits.")
   })
 }

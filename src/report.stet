@@ -1,4 +1,5 @@
-// The pages that show a design: one for the whole cascade, and one for each stage.
+// The pages that show a design: one for the whole cascade, one for each stage, and one that
+// compares word lengths.
 import markup
 import ./analysis { Analysis }
 import ./biquad { Biquad }
@@ -9,6 +10,7 @@ import ./fixed
 import ./plot
 import ./roots { Point }
 import ./sensitivity { Pole }
+import ./word_lengths { Advice, Trial }
 
 pub fn overview(id: Str, filter: Filter, found: Analysis) -> Html {
   built = found.cascade
@@ -39,7 +41,8 @@ pub fn overview(id: Str, filter: Filter, found: Analysis) -> Html {
   }
 
   """
-    <nav><a href="/designs/{id}/edit">Edit</a> {download}</nav>
+    <nav><a href="/designs/{id}/edit">Edit</a>
+    <a href="/designs/{id}/word-lengths">Compare word lengths</a> {download}</nav>
     {tolerance_notice(filter, found.deviation)}
     {verdict(filter, built)}
     <p>Words of {filter.word_length} bits, with {filter.word_length - 2} after the binary point.
@@ -222,6 +225,66 @@ fn coefficient_table(stage: Biquad) -> Html {
     <table><tr><th></th><th>Ideal</th><th>Rounded</th><th>Word</th><th>Error</th></tr>{rows}</table>
     <p class="note">y[n] = b0 x[n] + b1 x[n−1] + b2 x[n−2] − a1 y[n−1] − a2 y[n−2]</p>
     """
+}
+
+pub fn word_length_page(id: Str, filter: Filter, trials: [Trial]) -> Html {
+  var rows = List<Html>()
+  for it in trials {
+    mark = if it.word_length == filter.word_length { " (saved)" } else { "" }
+    outcome: Html = if it.passes() { "<b class='passes'>Passes.</b>" } else { lines(reasons(it)) }
+    note: Html = if it.saturates { line("A coefficient saturates.") } else { "" }
+    rows.push("""
+      <tr><th>{it.word_length}{mark}</th><td>{decibels(it.error)}</td><td>{decibels(it.peak)}</td>
+      <td class="remarks">{outcome}{note}</td></tr>
+      """)
+  }
+
+  """
+    <nav><a href="/designs/{id}">Show the saved design</a> <a href="/designs/{id}/edit">Edit</a></nav>
+    {advice_notice(word_lengths.advise(trials))}
+    <p>To pass, the rounded filter has to work, fit the headroom of {filter.headroom} dB, and have an
+    error of at most {filter.tolerance} dB, down to a floor {filter.depth} dB under the ideal peak.</p>
+    <table>
+    <tr><th>Bits</th><th>Error</th><th>Lowest achievable peak</th><th></th></tr>
+    {rows}
+    </table>
+    """
+}
+
+// Every reason why a word length doesn't pass. A filter that doesn't work has nothing to measure.
+fn reasons(trial: Trial) -> List<Text> {
+  var found = List<Text>()
+  if trial.is_unstable { found.push("Doesn't work: a stage is unstable.") }
+  if trial.is_silent { found.push("Doesn't work: a stage is silent.") }
+  if trial.peak is not none and not trial.fits { found.push("Doesn't fit the headroom.") }
+  if trial.error is not none and not trial.is_within_tolerance {
+    found.push("Not within tolerance.")
+  }
+
+  found
+}
+
+fn advice_notice(advice: Advice) -> Html {
+  match advice {
+    :passes(shortest, failures) => {
+      longer = if failures.is_empty() {
+        "No longer one fails."
+      } else {
+        "Longer ones that don't pass: {failures.map(bits => "{bits}").join(", ")}."
+      }
+
+      "<p class='notice good'><b>The shortest word length that passes is {shortest} bits.</b> {longer}</p>"
+    }
+    :none_passes(within) => {
+      nearest = if within is some(bits) {
+        "The shortest that's within tolerance is {bits} bits, but it doesn't fit the headroom."
+      } else {
+        "None is within tolerance."
+      }
+
+      "<p class='notice bad'><b>No word length passes.</b> {nearest}</p>"
+    }
+  }
 }
 
 fn zeros_of(stage: Biquad) -> List<Text> {

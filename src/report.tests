@@ -108,9 +108,11 @@ test "any design can be cached and shown, and is only said to fit if no node cli
   }
 }
 
+fn table_rows(page: Html) -> List<Text> { rows_in(page.text()) }
+
 // The text of each row of a page's tables, with | between its cells and a space between lines.
-fn table_rows(page: Html) -> List<Text> {
-  page.into_text().split_text("<tr>").map(row => "{row}")[1..].map(row => {
+pub fn rows_in(page: Str) -> List<Text> {
+  page.replace("&#39;", "'").split_text("<tr>").map(row => "{row}")[1..].map(row => {
     marked = row.cut_text("</tr>").0.replace("</th>", " | ").replace("</td>", " | ")
     texts = marked.split('<').map(part => "{part.cut('>').1 else part}")
     texts.join(" ").words().map(word => "{word}").join(" ")
@@ -179,4 +181,38 @@ test "the overview's logarithmic chart has the design's own floor and worst freq
   expect overview("id", filter, found)
     .into_text()
     .contains(plot.log_response(found.output, found.floor_db, worst).into_text())
+}
+
+test "a word length's row has its own numbers, and every reason why it doesn't pass" {
+  good = Trial {
+    word_length: 6,
+    is_unstable: false,
+    is_silent: false,
+    saturates: false,
+    peak: 1.5,
+    fits: true,
+    error: 0.25,
+    is_within_tolerance: true,
+  }
+
+  broken = Trial { ..good, peak: none, fits: false, error: none, is_within_tolerance: false }
+  trials = [
+    Trial { ..broken, word_length: 2, is_unstable: true, is_silent: true },
+    Trial { ..broken, word_length: 3, is_silent: true, saturates: true },
+    Trial { ..good, word_length: 4, peak: 7, fits: false, error: 2, is_within_tolerance: false },
+    Trial { ..good, word_length: 5, saturates: true },
+    good,
+    Trial { ..good, word_length: 7, peak: 7, fits: false },
+  ]
+
+  filter = Filter { poles: roots.parse("0.5"), zeros: [], word_length: 4, headroom: 6 }
+  expect table_rows(word_length_page("id", filter, trials)) == [
+    "Bits | Error | Lowest achievable peak | |",
+    "2 | not computed | not computed | Doesn't work: a stage is unstable. Doesn't work: a stage is silent. |",
+    "3 | not computed | not computed | Doesn't work: a stage is silent. A coefficient saturates. |",
+    "4 (saved) | 2.000 dB | 7.000 dB | Doesn't fit the headroom. Not within tolerance. |",
+    "5 | 0.250 dB | 1.500 dB | Passes. A coefficient saturates. |",
+    "6 | 0.250 dB | 1.500 dB | Passes. |",
+    "7 | 0.250 dB | 7.000 dB | Doesn't fit the headroom. |",
+  ]
 }

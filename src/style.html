@@ -18,6 +18,7 @@
   table { display: block; overflow-x: auto; border-collapse: collapse; font-variant-numeric: tabular-nums; }
   th, td { padding: .3rem .6rem; border-bottom: 1px solid #e3e7ec; text-align: right; vertical-align: top; white-space: nowrap; }
   td.remarks { text-align: left; white-space: normal; color: #9a3412; }
+  .passes { color: #26794a; }
   figure { margin: 1rem 0; }
   figcaption { color: #566171; font-size: 13px; }
   svg { max-width: 100%; height: auto; }

@@ -1,5 +1,7 @@
 // Tries a filter at every word length, and picks the shortest that passes.
 import json { Json }
+import server/cached
+import server/http { Request }
 import ./cascade
 import ./deviation
 import ./filter { Decibels, Filter }
@@ -20,8 +22,17 @@ pub data Trial is Json {
 // A filter that doesn't work neither fits nor is within tolerance.
 pub fn Trial.passes(self) -> Bool { @fits and @is_within_tolerance }
 
+// As with an analysis, the cache's key is the whole filter, so an edit needs no invalidation.
+pub fn of(request: Request, filter: Filter) -> List<Trial> {
+  cached.any_answer("word_lengths", 720h, filter, () => {
+    found = request.compute(() => trials(filter))
+    Log.line("tried {found.size} word lengths")
+    found
+  })
+}
+
 // The filter's own word length makes no difference.
-pub fn trials(filter: Filter) -> List<Trial> uses nothing {
+fn trials(filter: Filter) -> List<Trial> uses nothing {
   List.filled_by(31, at => trial(Filter { ..filter, word_length: at + 2 }))
 }
 

@@ -8,13 +8,19 @@ import ./firmware
 import ./layout
 import ./report
 import ./state
+import ./word_lengths
 
 pub fn add_routes(edit router: http.Router<()>) {
-  // The longest design's first view takes about 0.2 s, which is too near the usual limit.
+  // The longest design's first view takes 0.3 to 0.8 s, which is over the usual limit.
   router.with(http.Options { cpu: 5s }, group => {
     group.read("GET /designs/:id", show_design)
     group.read("GET /designs/:id/stages/:number", show_stage)
     group.read("GET /designs/:id/coefficients.csv", download)
+  })
+
+  // The longest design's table takes about 8 s, or more while it shares the machine with others.
+  router.with(http.Options { cpu: 60s, time_limit: 120s }, group => {
+    group.read("GET /designs/:id/word-lengths", show_word_lengths)
   })
 }
 
@@ -34,6 +40,16 @@ fn show_stage(_: Anyone, request: Request, id: Str, number: Int) -> Response {
   if not (1 <= number <= count) { fail error.not_found() }
   title = "{design.name}: stage {number} of {count}"
   layout.respond(200, title, report.stage_page(id, design.filter, found, number - 1))
+}
+
+fn show_word_lengths(_: Anyone, request: Request, id: Str) -> Response {
+  design = state.find(request, id)
+  trials = word_lengths.of(request, design.filter)
+  layout.respond(
+    200,
+    "{design.name}: word lengths",
+    report.word_length_page(id, design.filter, trials),
+  )
 }
 
 fn download(_: Anyone, request: Request, id: Str) -> Response {
