@@ -23,6 +23,7 @@ pub data Trial is Json {
 pub fn Trial.passes(self) -> Bool { @fits and @is_within_tolerance }
 
 // As with an analysis, the cache's key is the whole filter, so an edit needs no invalidation.
+// `cores.map` would be quicker, but on a server with one core it holds up the other pages.
 pub fn of(request: Request, filter: Filter) -> List<Trial> {
   cached.any_answer("word_lengths", 720h, filter, () => {
     found = request.compute(() => trials(filter))

@@ -97,6 +97,46 @@ def the_largest_design_has_true_peaks():
     return design
 
 
+def timed(address):
+    began = time.monotonic()
+    page = fetch(address).read().decode()
+    return time.monotonic() - began, page
+
+
+def the_slowest_table_holds_up_no_other_page():
+    # These 16 stages work at every word length, so each row needs a search for its ordering.
+    poles = [cmath.rect(0.3, 0.8 + 0.1 * i) for i in range(16)]
+    design = save(poles, [cmath.rect(1, 0.1 + 0.18 * i) for i in range(16)], 16, 200, gain=1)[0]
+    waits = []
+    with ThreadPoolExecutor(1) as pool:
+        table = pool.submit(timed, design + "/word-lengths")
+        while not table.done():
+            # Each is a new design, so its pages have to be worked out too.
+            began = time.monotonic()
+            other = save([0.5 + 0.5j], [1j], 16, len(waits) / 10, gain=1)[0]
+            for address in [URL, other + "/word-lengths"]:
+                fetch(address).read()
+
+            waits.append(time.monotonic() - began)
+            time.sleep(0.2)
+
+    took, page = table.result()
+    print(f"the slowest table took {took:.2f} s, and other pages up to {max(waits):.3f} s")
+    assert page.count("<tr>") == 32 and "not computed" not in page
+    assert max(waits) < took / 5
+    took_again, again = timed(design + "/word-lengths")
+    assert took_again < took / 10 and again == page
+
+
+server = start()
+try:
+    the_slowest_table_holds_up_no_other_page()
+finally:
+    stop(server)
+
+# A table has 20 s. That's measured in the server's CPU time, since other scripts share the machine.
+assert os.times().children_user + os.times().children_system < 20
+
 server = start()
 try:
     no_ordering_beats_the_reported_one()
