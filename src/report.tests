@@ -206,7 +206,8 @@ test "a word length's row has its own numbers, and every reason why it doesn't p
   ]
 
   filter = Filter { poles: roots.parse("0.5"), zeros: [], word_length: 4, headroom: 6 }
-  expect table_rows(word_length_page("id", filter, trials)) == [
+  longer = List.filled_by(25, at => Trial { ..good, word_length: at + 8 })
+  expect table_rows(word_length_page("id", filter, trials + longer))[..7] == [
     "Bits | Error | Lowest achievable peak | |",
     "2 | not computed | not computed | Doesn't work: a stage is unstable. Doesn't work: a stage is silent. |",
     "3 | not computed | not computed | Doesn't work: a stage is silent. A coefficient saturates. |",

@@ -2,6 +2,7 @@
 import json { Json }
 import server/cached
 import server/http { Request }
+import ./analysis { Analysis }
 import ./cascade
 import ./deviation
 import ./filter { Decibels, Filter }
@@ -34,10 +35,17 @@ pub fn of(request: Request, filter: Filter) -> List<Trial> {
 
 // The filter's own word length makes no difference.
 fn trials(filter: Filter) -> List<Trial> uses nothing {
+  claim result.size == 31
+  claim every at, it in result {
+    it.word_length == at + 2 and it == trial(Filter { ..filter, word_length: at + 2 })
+  }
+
   List.filled_by(31, at => trial(Filter { ..filter, word_length: at + 2 }))
 }
 
 fn trial(filter: Filter) -> Trial {
+  claim result.word_length == filter.word_length
+
   built = cascade.build(filter)
   error = deviation.of_filter(built, deviation.floor_of(built, filter.depth))?.error
   Trial {
@@ -56,11 +64,66 @@ pub type Advice =
   | passes(shortest: WordLength, longer_failures: List<WordLength>)
   | none_passes(shortest_within_tolerance: WordLength?)
 
-// The trials have to be in order, from the shortest word.
 pub fn advise(all: [Trial]) -> Advice {
+  require all.size == 31, every at, it in all { it.word_length == at + 2 }
+
+  // The one that's named passes, no shorter one does, and just the longer failures are listed.
+  claim if result is :passes(shortest, failures) {
+    all[shortest - 2].passes()
+      and (every it in all {
+        if it.word_length < shortest { not it.passes() }
+      })
+      and every it in all {
+        failures.has(it.word_length) == (it.word_length > shortest and not it.passes())
+      }
+  }
+
+  claim if result is :none_passes(within) {
+    every it in all {
+      not it.passes()
+        and if it.is_within_tolerance { within is some(bits) and bits <= it.word_length }
+    }
+  }
+
+  claim if result is :none_passes(some(bits)) { all[bits - 2].is_within_tolerance }
+
   first = all.find_where(it => it.passes())
     else return :none_passes(all.first_where(it => it.is_within_tolerance)?.word_length)
 
   failures = all[first..].filter(it => not it.passes())
   :passes(all[first].word_length, failures.map(it => it.word_length))
+}
+
+// Whether a trial says what a design's pages and download do, since they're made from its analysis.
+spec fn Trial.agrees_with(self, found: Analysis, filter: Filter) -> Bool {
+  stages = found.cascade.stages
+  works = stages.all(it => it.is_stable() and not it.is_silent())
+  @word_length == filter.word_length
+    and @is_unstable == stages.any(it => not it.is_stable())
+    and @is_silent == stages.any(it => it.is_silent())
+    and @saturates == stages.any(it => not it.is_within_format())
+    and @peak?.units == found.cascade.choice?.peak
+    and @error == found.deviation?.error
+    and (@peak is not none) == works
+    and (@error is not none) == works
+    and @fits
+      == (found.cascade.choice is some(choice)
+        and choice.node_peaks.all(peak => peak <= filter.headroom.units))
+    and @is_within_tolerance == (found.deviation is some(worst) and worst.error <= filter.tolerance)
+}
+
+// Someone who saves a word length from the table gets what its row said.
+pub proof fn rows_can_be_trusted(filter: Filter, word_length: WordLength) {
+  spec saved = Filter { ..filter, word_length }
+  claim if trials(filter) returns all and analysis.analyze(saved) returns found {
+    all[word_length - 2].agrees_with(found, saved)
+  }
+
+  trial_agrees(saved)
+}
+
+proof fn trial_agrees(filter: Filter) {
+  claim if trial(filter) returns it and analysis.analyze(filter) returns found {
+    it.agrees_with(found, filter)
+  }
 }
