@@ -62,14 +62,15 @@ fn tick_above(level: F64, tick_db: Int) -> Int {
 pub fn log_response(output: Output, floor_db: F64, worst: F64?) -> Html {
   axes = log_axes(output.ideal + (output.rounded else []), floor_db)
   var parts = axes.grid()
-  parts.push(axes.curve(output.frequencies, output.ideal, ideal_color, 3))
-  if output.rounded is some(levels) {
-    parts.push(axes.curve(output.frequencies, levels, rounded_color, 1))
-  }
-
   parts.push(axes.level_line(floor_db, "floor"))
   if worst is some(frequency) {
     parts.push(axes.frequency_line(max(frequency, lowest_frequency), "worst"))
+  }
+
+  // The curves go on top, or the mark would hide a narrow notch.
+  parts.push(axes.curve(output.frequencies, output.ideal, ideal_color, 3))
+  if output.rounded is some(levels) {
+    parts.push(axes.curve(output.frequencies, levels, rounded_color, 1))
   }
 
   """
