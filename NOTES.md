@@ -43,9 +43,10 @@ The rest:
 - If rounding makes a stage unstable, or its numerator zero, the stages are shown unordered, with no peaks, and the download gets 409. Such a filter has no error, and is never within tolerance. One that clips or saturates has an error as usual.
 - The tolerance is 0.01 to 100 dB and the depth is 1 to 120 dB, with up to three decimals. Blank or missing, in an edit too, they're 0.5 and 20, as they are for a design that was saved before there were such fields.
 - The floor is the whole ideal filter's peak less the depth. The error is the largest difference, at any frequency, between the whole filter's ideal and rounded gains in dB, once each is raised to the floor. A reported error is never under the true one, and is at most 0.01 dB over it.
+- The worst frequency has as many decimals as it takes to land on the feature, so a narrow notch's has more. If several are as bad, to within 0.01 dB, it's any one of them.
 - A design is within tolerance when its reported error is at most its tolerance. If it isn't, its page has a warning above the headroom's notice, and it can still be downloaded.
 - A stage's own error is the filter's with that stage alone rounded, against the same floor. So a stage that works has one even if another is unstable or silent.
-- A word length passes when the filter works, fits the headroom and is within tolerance. Saturation is noted, and alone doesn't fail it.
+- A word length passes when the filter works, fits the headroom and is within tolerance. Saturation is noted, and alone doesn't fail it. The row of one that doesn't work says only that, since it has no peak or error.
 - The table of word lengths names the shortest that passes, and any longer ones that don't. If none passes, it names the shortest that's within tolerance, if there's one. It's reused while the design is unchanged, and no other page waits for it.
 - An edit from an older copy gets 409 and its form back. Saving that again replaces the newer design, and deleting from it removes that design.
 - A delete from an older copy gets 409 and the edit page, filled from the design as it's saved now, with a notice. Deleting from that page works, unless another save has landed.

@@ -1,6 +1,6 @@
 # Pole Zero Workbench Pages
 
-An HTTP service that shows what rounding to fixed point does to a digital filter. Save a design's poles, zeros, word length and headroom. The service pairs them into second-order stages, rounds the coefficients, and puts the stages in the order with the lowest peak gain. Its pages compare each stage's ideal and rounded poles and say which stage needs more bits, and the coefficients can be downloaded as CSV.
+An HTTP service that shows what rounding to fixed point does to a digital filter. Save a design's poles, zeros, word length and headroom. The service pairs them into second-order stages, rounds the coefficients, and puts the stages in the order with the lowest peak gain. Its pages compare each stage's ideal and rounded poles and say which stage needs more bits, whether the rounded filter is still within your tolerance, and which word length it needs. The coefficients can be downloaded as CSV.
 
 ## Running it
 
@@ -18,11 +18,11 @@ A script can post the same form as a browser:
 
 It prints a row for each stage, in the order that they run:
 
-    stage,b0,b1,b2,a1,a2,word_length,fraction_bits,peak_db,clips,saturates
-    1,1000,-560,1000,-26214,13107,16,14,-1.422,false,false
-    2,1000,2000,1000,-22938,8397,16,14,-0.003,false,false
+    stage,b0,b1,b2,a1,a2,word_length,fraction_bits,peak_db,clips,saturates,error_db,strays
+    1,1000,-560,1000,-26214,13107,16,14,-1.422,false,false,0.007,false
+    2,1000,2000,1000,-22938,8397,16,14,-0.003,false,false,0.007,false
 
-A word stands for `word / 2^fraction_bits`, and a stage computes `y[n] = b0 x[n] + b1 x[n-1] + b2 x[n-2] - a1 y[n-1] - a2 y[n-2]`. A build should look at `clips` and `saturates`, since such a design can still be downloaded.
+A word stands for `word / 2^fraction_bits`, and a stage computes `y[n] = b0 x[n] + b1 x[n-1] + b2 x[n-2] - a1 y[n-1] - a2 y[n-2]`. A build should look at `clips`, `saturates` and `strays`, since such a design can still be downloaded. `error_db` is the whole filter's error, and `strays` says that it's over the tolerance, so both are the same in every row.
 
 The headroom is compared with the reported peak, which may be up to 0.002 dB over the true one, with no allowance, so even a plain wire (the pole `0` and a gain of 1) is said to clip by 0.001 dB at a headroom of 0.
 
@@ -32,8 +32,9 @@ A number is the nearest float to what was typed, so a tie in decimals may not be
 |-|-|
 | `GET /` | The designs, newest first, each with an "Edit" link |
 | `GET /designs/new`, `POST /designs` | Add a design |
-| `GET /designs/ID` | All of its stages, and whether they fit the headroom |
+| `GET /designs/ID` | All of its stages, and whether it's within tolerance and fits the headroom |
 | `GET /designs/ID/stages/N` | One stage's poles, sensitivities, coefficients and response |
+| `GET /designs/ID/word-lengths` | How it does at each word length, and the shortest that passes |
 | `GET /designs/ID/coefficients.csv` | The final coefficients |
 | `GET /designs/ID/edit`, `POST /designs/ID` | Edit it. The post needs the form's `revision` |
 | `POST /designs/ID/delete` | Delete it. The post needs the `revision` too |
@@ -42,6 +43,26 @@ A script's delete now needs the design's revision, as its edit does. That's the 
 
     revision=$(curl -sf "$design/edit" | sed -n 's/.*name="revision" value="\([0-9]*\)".*/\1/p' | head -1)
     curl -sf "$design/delete" -d revision="$revision"
+
+## From a warning to a word length that passes
+
+A design's *error* is the most that rounding moves its gain, in dB, at any frequency. A gain under the *floor* counts as being at the floor, which is the design's `depth` under the ideal filter's peak. If the error is over the design's `tolerance`, its page warns you. Left blank, the tolerance is 0.5 dB and the depth is 20 dB.
+
+1. Save a 0.5 Hz high-pass filter for a 500 Hz signal, at 16 bits:
+
+       filter='name=Baseline&poles=0.99555712%2B-0.00442323j&zeros=1,1&gain=0.99556697&headroom=6'
+       design=$(curl -s -o /dev/null -w '%{redirect_url}' http://127.0.0.1:8080/designs -d "$filter&word_length=16")
+
+   Its page says that it fits the headroom, but warns of an error of 20.732 dB at the frequency 0.000317. The logarithmic plot shows why: the rounded filter passes DC.
+
+2. Follow "Compare word lengths", to `$design/word-lengths`. It says that the shortest that passes is 19 bits, and that 22, 23 and 24 don't pass. A longer word can be worse, so check the row of the one that you'll use. A design of 16 stages takes about 8 s the first time.
+
+3. Edit the design, and save it with 19 bits. The warning goes, and the download's row now ends in `0.231,false`:
+
+       curl -sf "$design" -d "$filter&word_length=19&revision=0"
+       curl -sf "$design/coefficients.csv"
+
+A reported error is never under the true one, and is at most 0.01 dB over it, so even a filter that rounding doesn't change gets about 0.003 dB. Extreme roots can only force one kind of error further over. That's a sound stage's own error, in a filter that rounding makes unstable because a complex pole is within 1e-16 of the unit circle.
 
 ## What's proved
 
@@ -59,11 +80,19 @@ Of the stages that are built for any design, in the order that they run:
 
 Of the download:
 
-- **Its rows** have each stage's own words, word length and peak, in the order that the stages run. A broken filter has none.
+- **Its rows** have each stage's own words, word length and peak, in the order that the stages run. A broken filter has none, and every other has them all, however far it strays.
 - **`clips`** is true just when that row's peak is over the headroom, so it's false in every row just when the design fits.
 - **`saturates`** is true just when one of that row's words isn't what a format with no limits would give.
+- **`error_db`** is the filter's reported error in every row, and **`strays`** is true just when that's over the tolerance. That the reported error covers the true one is only tested.
 
-Writing the rows as CSV, and the route's giving them the saved design and its headroom, are only tested.
+Writing the rows as CSV, and the route's giving them the saved design, are only tested.
+
+Of the table of word lengths:
+
+- **A row is what saving its word length would give.** There's one for each from 2 to 32. It has the error and the peak of the analysis that the pages and the download would be made from, and is marked as unstable, silent, saturating, fitting or within tolerance just when that analysis is. It has no error or peak just when the filter is unstable or silent.
+- **The word length that's named passes, and no shorter one does.** The longer ones that are listed are just those that fail. It only says that none passes if that's so, and then names the shortest that's within tolerance, if there's one.
+
+Caching the table and the analysis, and wording them as pages, are only tested.
 
 Of the saved designs:
 
@@ -74,12 +103,15 @@ Of the saved designs:
 ## What's only tested
 
 - That a reported peak is never under the true one, and is close to it, against closed forms, dense grids, and tones that are run through the stages.
+- That a reported error, of the filter or of one stage, is never under the true one and is at most 0.01 dB over it. So it's only tested that a design that's within tolerance is so at every frequency. The search bounds every span of frequencies, and it's checked against dense grids, and for roots as near as 1e-9 to the unit circle against 60-digit sums.
 - That the stages multiply out to the filter that was designed.
 - That a coefficient that isn't marked as saturated moves by at most half a step.
 - Rounded poles and their sensitivities, against known cases and finite differences.
 - That a pole's margin at risk covers every move that half a step can cause, and no more, against a search of the nearby coefficients.
-- The pages, including that their verdict, peaks and order are the stages' own.
-- That responses are reused until the filter changes, and that the pages and the download show what was last saved, even while others are reading.
+- The pages, including that their verdicts, errors, peaks and order are the stages' own.
+- That responses and tables are reused until the filter changes, and that the pages and the download show what was last saved, even while others are reading.
+- That the slowest table takes under 20 s, and holds up no other page.
+- That designs that were saved before there was a tolerance or a depth still open, and keep their words.
 - That a saved design survives crashes, disk faults, and edits and deletes made at the same time.
 
 The ranges of a design's numbers are checked as it's saved. So is the limit of 100,000 designs, which a test reaches with many clients at once. NOTES.md has the limits, and the choices made where the spec is silent.
