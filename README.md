@@ -89,7 +89,7 @@ Writing the rows as CSV, and the route's giving them the saved design, are only 
 
 Of the table of word lengths:
 
-- **A row is what saving its word length would give.** There's one for each from 2 to 32. It has the error and the peak of the analysis that the pages and the download would be made from, and is marked as unstable, silent, saturating, fitting or within tolerance just when that analysis is. It has no error or peak just when the filter is unstable or silent.
+- **A row is what saving its word length would give.** There's one for each from 2 to 32. It has the error and the peak of the analysis that the pages and the download would be made from, and is marked as unstable, silent, saturating, fitting or within tolerance just when that analysis is. It has no error or peak just when the filter is unstable or silent. It passes just when the filter works, fits and is within tolerance.
 - **The word length that's named passes, and no shorter one does.** The longer ones that are listed are just those that fail. It only says that none passes if that's so, and then names the shortest that's within tolerance, if there's one.
 
 Caching the table and the analysis, and wording them as pages, are only tested.

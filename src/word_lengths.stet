@@ -110,6 +110,7 @@ spec fn Trial.agrees_with(self, found: Analysis, filter: Filter) -> Bool {
       == (found.cascade.choice is some(choice)
         and choice.node_peaks.all(peak => peak <= filter.headroom.units))
     and @is_within_tolerance == (found.deviation is some(worst) and worst.error <= filter.tolerance)
+    and @passes() == (works and @fits and @is_within_tolerance)
 }
 
 // Someone who saves a word length from the table gets what its row said.
