@@ -1,7 +1,7 @@
 # Notes
 
 ## Open questions about the spec
-None.
+- **May the download's date run ahead of the clock?** An HTTP date has whole seconds, so two versions could share one, and a build would then get 304 and keep the earlier one, against rule 6. So an edit is dated at the next whole second, and always at least a second after the date that it replaces. A lone edit's date is up to 1 s ahead, but 30 edits within a second put it about 30 s ahead, and `make` may warn of a file from the future until the clock catches up. HTTP asks for no date in the future. The alternative is to hold the date back until then, and send the download whole meanwhile, which bends rule 12.
 
 ## Rules that must always hold
 1. My coefficient is rounded to the nearest value that my word length can hold, with ties to even. One that's too large saturates, and never wraps.
@@ -15,6 +15,8 @@ None.
 9. A delete that's refused changes nothing, and one that's accepted removes only that design.
 10. If I'm told that my design is within tolerance, it's so at every frequency.
 11. A row of the table of word lengths says just what my design's page and download would say if I saved that word length, and no word length shorter than the one that's named passes.
+12. Once my design is left alone, its date stays the same, even across a restart, and my build stops fetching it.
+13. A design that's missing or doesn't work never gets 304.
 
 ## Other rules
 The owner has decided these eight:
@@ -47,7 +49,11 @@ The rest:
 - A design is within tolerance when its reported error is at most its tolerance. If it isn't, its page has a warning above the headroom's notice, and it can still be downloaded.
 - A stage's own error is the filter's with that stage alone rounded, against the same floor. So a stage that works has one even if another is unstable or silent.
 - A word length passes when the filter works, fits the headroom and is within tolerance. Saturation is noted, and alone doesn't fail it. The row of one that doesn't work says only that, since it has no peak or error.
-- The table of word lengths names the shortest that passes, and any longer ones that don't. If none passes, it names the shortest that's within tolerance, if there's one. It's reused while the design is unchanged, and no other page waits for it.
+- The table of word lengths names the shortest that passes, and any longer ones that don't. If there are none, it says that every longer one passes too, unless the shortest is 32 bits. If none passes, it names the shortest that's within tolerance, if there's one. It's reused while the design is unchanged, and no other page waits for it.
+- The download's `Last-Modified` is its design's date, and no page has one. A new design is dated at the second in which it's added. Every edit that's accepted, even one that changes nothing, gives it a later date, even if the clock has been set back.
+- A GET or HEAD of the download gets 304 if its `If-Modified-Since` is at or after the design's date. One that isn't a date, or is sent twice, is ignored, and so are the other `If-` headers.
+- A design that was saved before there were dates has none, and is always sent whole, until its next edit.
+- The download is marked `no-cache`, so a browser asks each time, and doesn't guess from an old date that its copy is still good.
 - An edit from an older copy gets 409 and its form back. Saving that again replaces the newer design, and deleting from it removes that design.
 - A delete from an older copy gets 409 and the edit page, filled from the design as it's saved now, with a notice. Deleting from that page works, unless another save has landed.
 - A page that comes back for a mistake in a field has the revision that was sent, or none if none was.
