@@ -1004,7 +1004,14 @@ test "a broken design links to its table, which still names a word length" {
   with_server(() => {
     path = saved(Fields { ..narrow, word_length: "12" })
     expect download(path).status() == 409 and anonymous().get(path).contains("{path}/word-lengths")
-    expect open_table(path).contains("passes is 20 bits.</b> No longer one fails.")
+    expect open_table(path).contains("passes is 20 bits.</b> Every longer one passes too.")
+  })
+}
+
+test "the table says so if every longer word length passes" {
+  with_server(() => {
+    expect between(open_table(saved(tone)).body, "<p class='notice good'>", "</p>")
+      == "<b>The shortest word length that passes is 3 bits.</b> Every longer one passes too."
   })
 }
 

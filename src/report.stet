@@ -267,13 +267,15 @@ fn reasons(trial: Trial) -> List<Text> {
 fn advice_notice(advice: Advice) -> Html {
   match advice {
     :passes(shortest, failures) => {
-      longer = if failures.is_empty() {
-        "No longer one fails."
+      longer = if shortest == 32 {
+        ""
+      } else if failures.is_empty() {
+        " Every longer one passes too."
       } else {
-        "Longer ones that don't pass: {failures.map(bits => "{bits}").join(", ")}."
+        " Longer ones that don't pass: {failures.map(bits => "{bits}").join(", ")}."
       }
 
-      "<p class='notice good'><b>The shortest word length that passes is {shortest} bits.</b> {longer}</p>"
+      "<p class='notice good'><b>The shortest word length that passes is {shortest} bits.</b>{longer}</p>"
     }
     :none_passes(within) => {
       nearest = if within is some(bits) {

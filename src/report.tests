@@ -217,3 +217,11 @@ test "a word length's row has its own numbers, and every reason why it doesn't p
     "7 | 0.250 dB | 7.000 dB | Doesn't fit the headroom. |",
   ]
 }
+
+test "the advice speaks of longer word lengths only if there are any" {
+  expect advice_notice(:passes(31, []))
+    .into_text()
+    .ends_with("</b> Every longer one passes too.</p>")
+  expect advice_notice(:passes(31, [32])).into_text().ends_with("pass: 32.</p>")
+  expect advice_notice(:passes(32, [])).into_text().ends_with("passes is 32 bits.</b></p>")
+}
