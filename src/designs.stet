@@ -60,7 +60,7 @@ fn create(_: Anyone<NoLimit>, request: Request, fields: Fields) -> Response {
     }
 
     id = tx.new_id()
-    state.add(id, design)
+    state.add(id, design, tx.now)
     http.redirect("/designs/{id}")
   })
 }
@@ -88,8 +88,8 @@ fn edit_page(status: u16, id: Str, fields: Fields, refusal: Refusal?) -> Respons
 
 fn update(_: Anyone<NoLimit>, request: Request, id: Str, fields: Fields) -> Response {
   edited = fields.design() catch refusal { return edit_page(400, id, fields, refusal) }
-  database.write(request, rules.no_caller(), (state, _) => {
-    match state.save_edit(id, edited, fields.revision) {
+  database.write(request, rules.no_caller(), (state, tx) => {
+    match state.save_edit(id, edited, fields.revision, tx.now) {
       :saved => http.redirect("/designs/{id}")
       :missing => fail error.not_found()
       :outdated(current) => {

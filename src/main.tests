@@ -1,6 +1,7 @@
 // These tests run the real server on a simulated network, disk and clock.
 import tasks
-import server/scenarios { Reply, anonymous, checkpoint, power_loss, start }
+import time
+import server/scenarios { Reply, anonymous, checkpoint, move_clock, power_loss, start, wait }
 import ./deviation { is_reported_for }
 import ./filter { Decibels }
 import ./form { Fields }
@@ -1115,5 +1116,51 @@ test "a reader who is still waiting for the old table doesn't bring it back" {
     })
 
     expect open_table(path).contains("passes is 3 bits.")
+  })
+}
+
+fn server_time() -> Moment { Moment.from_ms(checkpoint().at) }
+
+fn date_on(sheet: Reply) -> Moment {
+  time.parse_http(sheet.header("last-modified"), server_time()) else panic("it's an HTTP date")
+}
+
+// Saves an edit from the current copy, with 3 s before and after it.
+fn edit_at_leisure(path: Str, fields: Fields) {
+  wait(3s)
+  expect save_from(open_editor(path), path, fields).status() == 303
+  wait(3s)
+}
+
+test "the download says when its design was added or last edited, and no page does" {
+  with_server(() => {
+    added = server_time()
+    path = saved(tone)
+    wait(3s)
+    expect added - 1s < date_on(download(path)) <= added + 1s
+    expect download(path).header("cache-control") == "private, no-cache"
+
+    for fields in [tone, Fields { ..tone, name: "Renamed" }] {
+      edited = server_time() + 3s
+      edit_at_leisure(path, fields)
+      expect edited < date_on(download(path)) < edited + 2s
+    }
+
+    for page in ["/", path, "{path}/edit", "{path}/stages/1", "{path}/word-lengths"] {
+      expect not anonymous().get(page).header_text.lower_ascii().contains("last-modified")
+    }
+  })
+}
+
+test "quick edits, and one after the clock is set back, each get a later date" {
+  with_server(() => {
+    path = saved(tone)
+    var date = date_on(download(path))
+    for revision in 0..4 {
+      if revision == 3 { move_clock(-1h) }
+      expect submit(path, Fields { ..tone, revision }).status() == 303
+      expect date_on(download(path)) == date + 1s
+      date += 1s
+    }
   })
 }

@@ -8,7 +8,8 @@ import ./filter { Filter }
 pub type Name = Text where 1 <= it.char_count() <= 100
 
 // `revision` counts the edits, so that an edit or a delete from an older copy can be told apart.
-pub data Design { name: Name, filter: Filter, revision: Int = 0 }
+// `date` is when it was last saved, in whole seconds. One from before there were dates has none.
+pub data Design { name: Name, filter: Filter, revision: Int = 0, date: Moment? = none }
 
 // Only this module can change the designs, so every route keeps to the claims below.
 pub type State { pub readonly designs: store.Table<Text, Design> = store.Table() }  // by id
@@ -27,18 +28,25 @@ pub State is saved_state.Stored {
   }
 }
 
-pub fn State.add(edit self, id: Str, take design: Design) {
+pub fn State.add(edit self, id: Str, take design: Design, now: Moment) {
   // No design is replaced.
   claim (old @designs).row(id) is none and @designs.differs_only_at(old @designs, id)
-  claim identical(@designs.row(id), some(old design))
+  claim identical(@designs.row(id), some(Design { ..old design, date: now.round_down(1s) }))
 
-  @designs.insert(id, design)
+  @designs.insert(id, Design { ..design, date: now.round_down(1s) })
+}
+
+// A build may have fetched the version that's being replaced earlier in this second, so an edit is
+// dated at the next one. Quick edits, or a clock that's set back, still never repeat a date.
+fn date_of_edit(previous: Moment?, now: Moment) -> Moment {
+  latest = if previous is some(date) { max(date, now) } else { now }
+  Moment.from_seconds(latest.seconds() + 1)
 }
 
 pub type EditOutcome = saved | missing | outdated(Int)  // with the current revision
 
 // Saves an edit that was made from the copy that had revision `seen`.
-pub fn State.save_edit(edit self, id: Str, edited: Design, seen: Int?) -> EditOutcome {
+pub fn State.save_edit(edit self, id: Str, edited: Design, seen: Int?, now: Moment) -> EditOutcome {
   // An edit is saved just when it was made from the current copy, and otherwise nothing changes.
   spec was = (old @designs).row(id)
   claim (result is :saved) == (was is some(it) and seen == it.revision)
@@ -49,15 +57,16 @@ pub fn State.save_edit(edit self, id: Str, edited: Design, seen: Int?) -> EditOu
   // It's saved whole, and then no other edit from that copy can be.
   claim if result is :saved {
     @designs.differs_only_at(old @designs, id)
-      and @designs.row(id) is some(now)
-      and now.name == edited.name
-      and identical(now.filter, edited.filter)
-      and seen != now.revision
+      and @designs.row(id) is some(saved)
+      and saved.name == edited.name
+      and identical(saved.filter, edited.filter)
+      and seen != saved.revision
   }
 
-  current = @designs.get(id)?.revision else return :missing
-  if seen != current { return :outdated(current) }
-  @designs.put(id, Design { ..edited, revision: current + 1 })
+  current = @designs.get(id) else return :missing
+  if seen != current.revision { return :outdated(current.revision) }
+  date = date_of_edit(current.date, now)
+  @designs.put(id, Design { ..edited, revision: current.revision + 1, date })
   :saved
 }
 

@@ -1,5 +1,6 @@
 // The routes that show what rounding does to a design.
 import error
+import time
 import server/http { Anyone, Request, Response }
 import server/sheets
 import server/verbs { Verbs }
@@ -53,9 +54,15 @@ fn show_word_lengths(_: Anyone, request: Request, id: Str) -> Response {
 }
 
 fn download(_: Anyone, request: Request, id: Str) -> Response {
-  filter = state.find(request, id).filter
-  sheet = firmware.sheet(analysis.of(request, filter), filter)
+  design = state.find(request, id)
+  sheet = firmware.sheet(analysis.of(request, design.filter), design.filter)
     else fail error.conflict("Rounding leaves a stage unstable or silent, so there's no download.")
 
-  sheets.download("coefficients.csv", sheet)
+  response = sheets.download("coefficients.csv", sheet)
+  date = design.date else return response
+
+  // Without no-cache, a browser would take an old date as leave to reuse its copy without asking.
+  response
+    .header("last-modified", time.format_http(date))
+    .header("cache-control", "private, no-cache")
 }
