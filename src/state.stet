@@ -11,6 +11,10 @@ pub type Name = Text where 1 <= it.char_count() <= 100
 // `date` is when it was last saved, in whole seconds. One from before there were dates has none.
 pub data Design { name: Name, filter: Filter, revision: Int = 0, date: Moment? = none }
 
+pub fn Design.is_unchanged_since(self, since: Moment) -> Bool {
+  @date is some(date) and date <= since
+}
+
 // Only this module can change the designs, so every route keeps to the claims below.
 pub type State { pub readonly designs: store.Table<Text, Design> = store.Table() }  // by id
 pub State is store.Tables

@@ -58,11 +58,23 @@ fn download(_: Anyone, request: Request, id: Str) -> Response {
   sheet = firmware.sheet(analysis.of(request, design.filter), design.filter)
     else fail error.conflict("Rounding leaves a stage unstable or silent, so there's no download.")
 
-  response = sheets.download("coefficients.csv", sheet)
+  response = if modified_since(request) is some(since) and design.is_unchanged_since(since) {
+    http.empty(304)
+  } else {
+    sheets.download("coefficients.csv", sheet)
+  }
+
   date = design.date else return response
 
   // Without no-cache, a browser would take an old date as leave to reuse its copy without asking.
   response
     .header("last-modified", time.format_http(date))
     .header("cache-control", "private, no-cache")
+}
+
+// Reads just this header, since `check_preconditions` would answer `If-None-Match: *` with 304 too.
+// One that's sent twice isn't a date.
+fn modified_since(request: Request) -> Moment? {
+  given = request.header_bytes("if-modified-since") catch error.Error { status: 400, .. } { none }
+  time.parse_http(try given, Clock.now())
 }

@@ -1,7 +1,9 @@
 #!/usr/bin/env python3
-"""Starts the built server on two designs that were saved before there was a tolerance or a depth."""
+"""Starts the built server on two designs that were saved before tolerances, depths and dates."""
 import os, re, subprocess, tarfile
-from urllib.request import ProxyHandler, build_opener
+from email.utils import formatdate
+from urllib.error import HTTPError
+from urllib.request import ProxyHandler, Request, build_opener
 
 URL = os.environ["URL"]
 
@@ -14,9 +16,20 @@ ROWS = {
     ],
 }
 
+fetch = build_opener(ProxyHandler({})).open
+
 
 def get(path):
-    return build_opener(ProxyHandler({})).open(URL + path).read().decode()
+    return fetch(URL + path).read().decode()
+
+
+def download_since(path, since):
+    """Returns the download's status and its date."""
+    try:
+        reply = fetch(Request(URL + path + "/coefficients.csv", headers={"If-Modified-Since": since}))
+    except HTTPError as refusal:
+        reply = refusal
+    return reply.status, reply.headers["Last-Modified"]
 
 
 os.mkdir("data", 0o700)
@@ -35,6 +48,18 @@ try:
         assert 'name="tolerance" value="0.5"' in editor and 'name="depth" value="20"' in editor
         rows = get(path + "/coefficients.csv").splitlines()[1:]
         assert [",".join(row.split(",")[:11]) for row in rows] == ROWS[name]
+
+    # Each has no date until its own next edit.
+    for path in designs.values():
+        now = formatdate(usegmt=True)
+        for since in [now, "Thu, 31 Dec 2099 00:00:00 GMT"]:
+            assert download_since(path, since) == (200, None)
+
+        revision = re.search(r'name="revision" value="(\d+)"', get(path + "/edit"))[1]
+        fetch(URL + path, f"name=Tone&poles=0.5&word_length=16&headroom=20&revision={revision}".encode())
+        status, date = download_since(path, now)
+        assert status == 200 and date is not None
+        assert download_since(path, date) == (304, date)
 finally:
     server.terminate()
     server.wait(30)
