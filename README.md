@@ -35,7 +35,7 @@ A number is the nearest float to what was typed, so a tie in decimals may not be
 | `GET /designs/ID` | All of its stages, and whether it's within tolerance and fits the headroom |
 | `GET /designs/ID/stages/N` | One stage's poles, sensitivities, coefficients and response |
 | `GET /designs/ID/word-lengths` | How it does at each word length, and the shortest that passes |
-| `GET /designs/ID/coefficients.csv` | The final coefficients |
+| `GET /designs/ID/coefficients.csv` | The final coefficients, or 304 if the design hasn't been saved since `If-Modified-Since` |
 | `GET /designs/ID/edit`, `POST /designs/ID` | Edit it. The post needs the form's `revision` |
 | `POST /designs/ID/delete` | Delete it. The post needs the `revision` too |
 
@@ -43,6 +43,19 @@ A script's delete now needs the design's revision, as its edit does. That's the 
 
     revision=$(curl -sf "$design/edit" | sed -n 's/.*name="revision" value="\([0-9]*\)".*/\1/p' | head -1)
     curl -sf "$design/delete" -d revision="$revision"
+
+## Fetching only what has changed
+
+The download's `Last-Modified` says when its design was last saved. So a build can run this every time, and the file is left alone while the design is unchanged:
+
+    curl -sf -R -z coefficients.csv -o coefficients.csv "$design/coefficients.csv"
+
+`-R` gives the file the design's date, and `-z` sends that back as `If-Modified-Since`. Keep the `-R`, or the file gets the time of the fetch, which can hide an edit that was made meanwhile. If the design is missing or doesn't work, curl fails, and the old file stays.
+
+- The file's time is all that's compared, so delete the file if it came from anywhere else, such as a checkout or another design.
+- The file's time is the save's, which can be earlier than what your build last compiled, if the save came during that build. `make` would miss that, unless you copy the file when it differs, and depend on the copy: `cmp -s coefficients.csv used.csv || cp coefficients.csv used.csv`.
+- An edit is dated at the next whole second, and no two versions of a design share a date. So edits that come faster than one a second put the date ahead of the clock for a while.
+- A design that was saved before there were dates is sent whole every time, until its next edit. Saving it unchanged will do.
 
 ## From a warning to a word length that passes
 
