@@ -97,6 +97,7 @@ Of the download:
 - **`clips`** is true just when that row's peak is over the headroom, so it's false in every row just when the design fits.
 - **`saturates`** is true just when one of that row's words isn't what a format with no limits would give.
 - **`error_db`** is the filter's reported error in every row, and **`strays`** is true just when that's over the tolerance. That the reported error covers the true one is only tested.
+- **A design that's missing or doesn't work never gets 304.** Any other gets it just when it has a date, and the request's is at or after that. Reading and writing the headers are only tested.
 
 Writing the rows as CSV, and the route's giving them the saved design, are only tested.
 
@@ -111,6 +112,7 @@ Of the saved designs:
 
 - **An edit is saved, or a design deleted, just when that was asked from the current revision.** Otherwise nothing changes. That each page carries the right revision to that check, and what a refusal shows, are only tested.
 - **Every edit raises the revision,** in every route. This is also checked at each save.
+- **Every edit gives its design a later date,** in whole seconds, whatever the clock says, so no two of its versions share one. This holds in every route, and is also checked at each save. The date is the second after the time of the edit, or after the old date if that's later, and a new design's is the second in which it's added. That the routes pass the real time is only tested.
 - **Adding, editing or deleting a design changes no other.** These proofs take the store's word for what it does with a row.
 
 ## What's only tested
@@ -124,7 +126,8 @@ Of the saved designs:
 - The pages, including that their verdicts, errors, peaks and order are the stages' own.
 - That responses and tables are reused until the filter changes, and that the pages and the download show what was last saved, even while others are reading.
 - That the slowest table takes under 20 s, and holds up no other page.
-- That designs that were saved before there was a tolerance or a depth still open, and keep their words.
+- That designs that were saved before there was a tolerance, a depth or a date still open, and keep their words.
+- That a design's date stays the same until its next edit, even across a restart, and that the fetch above leaves the file alone until then, and brings the new rows afterward.
 - That a saved design survives crashes, disk faults, and edits and deletes made at the same time.
 
 The ranges of a design's numbers are checked as it's saved. So is the limit of 100,000 designs, which a test reaches with many clients at once. NOTES.md has the limits, and the choices made where the spec is silent.

@@ -29,6 +29,18 @@ pub State is saved_state.Stored {
 
     kept_revisions = tx.keeps_rule("every edit raises the revision", is_counted)
     proved require kept_revisions
+
+    // Otherwise a build that has the old version would be told to keep it.
+    is_redated = after.designs.all_changes(before.designs, (_, old_design, new_design) => {
+      was = old_design else return true
+      now = new_design else return true
+      date = now.date else return false
+      earlier = was.date else return true
+      date.seconds() > earlier.seconds()
+    })
+
+    kept_dates = tx.keeps_rule("every edit gives a later date", is_redated)
+    proved require kept_dates
   }
 }
 
@@ -65,6 +77,13 @@ pub fn State.save_edit(edit self, id: Str, edited: Design, seen: Int?, now: Mome
       and saved.name == edited.name
       and identical(saved.filter, edited.filter)
       and seen != saved.revision
+  }
+
+  // Its date is the next whole second, or the one after its old date if that's later.
+  claim if result is :saved {
+    @designs.row(id)?.date is some(date)
+      and date
+        == Moment.from_seconds(max(now.seconds(), was?.date?.seconds() else now.seconds()) + 1)
   }
 
   current = @designs.get(id) else return :missing

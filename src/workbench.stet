@@ -54,6 +54,19 @@ fn show_word_lengths(_: Anyone, request: Request, id: Str) -> Response {
 }
 
 fn download(_: Anyone, request: Request, id: Str) -> Response {
+  // Whatever the date, only a design that was found and has a sheet gets 304.
+  claim if succeeds {
+    state.find(_, id) returned _ and firmware.sheet returned some(_)
+  }
+
+  // It gets 304 just when it has a date, and the request's is at or after that.
+  claim if succeeds {
+    last state.find returned found
+      and last modified_since returned asked
+      and (result.status == 304)
+        == (found.date is some(date) and asked is some(since) and since >= date)
+  }
+
   design = state.find(request, id)
   sheet = firmware.sheet(analysis.of(request, design.filter), design.filter)
     else fail error.conflict("Rounding leaves a stage unstable or silent, so there's no download.")
