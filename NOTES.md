@@ -53,7 +53,7 @@ The rest:
 - The download's `Last-Modified` is its design's date, and no page has one. A new design is dated at the second in which it's added. Every edit that's accepted, even one that changes nothing, gives it a later date, even if the clock has been set back.
 - A GET or HEAD of the download gets 304 if its `If-Modified-Since` is at or after the design's date. One that isn't a date, or is sent twice, is ignored, and so are the other `If-` headers.
 - A design that was saved before there were dates has none, and is always sent whole, until its next edit.
-- The download is marked `no-cache`, so a browser asks each time, and doesn't guess from an old date that its copy is still good.
+- The download is marked `no-store`, so a browser fetches it each time, and doesn't guess from an old date that its copy is still good.
 - An edit from an older copy gets 409 and its form back. Saving that again replaces the newer design, and deleting from it removes that design.
 - A delete from an older copy gets 409 and the edit page, filled from the design as it's saved now, with a notice. Deleting from that page works, unless another save has landed.
 - A page that comes back for a mistake in a field has the revision that was sent, or none if none was.

@@ -1138,7 +1138,7 @@ test "the download says when its design was added or last edited, and no page do
     path = saved(tone)
     wait(3s)
     expect added - 1s < date_on(download(path)) <= added + 1s
-    expect download(path).header("cache-control") == "private, no-cache"
+    expect download(path).header("cache-control") == "private, no-store"
 
     for fields in [tone, Fields { ..tone, name: "Renamed" }] {
       edited = server_time() + 3s
@@ -1188,7 +1188,7 @@ test "a build that has the download gets 304 and no body" {
       for method in ["GET", "HEAD"] {
         reply = download_since(path, time.format_http(since), method)
         expect reply.status() == 304 and reply.body == "" and date_on(reply) == date
-        expect reply.header("cache-control") == "private, no-cache"
+        expect reply.header("cache-control") == "private, no-store"
       }
     }
 

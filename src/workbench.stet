@@ -72,17 +72,13 @@ fn download(_: Anyone, request: Request, id: Str) -> Response {
     else fail error.conflict("Rounding leaves a stage unstable or silent, so there's no download.")
 
   response = if modified_since(request) is some(since) and design.is_unchanged_since(since) {
-    http.empty(304)
+    http.empty(304).header("cache-control", "private, no-store")  // as the whole download has
   } else {
     sheets.download("coefficients.csv", sheet)
   }
 
   date = design.date else return response
-
-  // Without no-cache, a browser would take an old date as leave to reuse its copy without asking.
-  response
-    .header("last-modified", time.format_http(date))
-    .header("cache-control", "private, no-cache")
+  response.header("last-modified", time.format_http(date))
 }
 
 // Reads just this header, since `check_preconditions` would answer `If-None-Match: *` with 304 too.
