@@ -79,41 +79,41 @@ A reported error is never under the true one, and is at most 0.01 dB over it, so
 
 ## What's proved
 
-Each proof is about the calls that return. None says that a request can't fail.
+The proofs are about the calculations and the rules for saving, and none says that a request can't fail. Two gaps apply throughout:
 
-Of the stages that are built for any design, in the order that they run:
+- **Getting a design in and its results out is only tested.** That's reading the form and the headers, handing the right design, revision and time to the proved code, reusing earlier results, and writing the pages and the CSV.
+- **Measuring a peak or an error is only tested.** Below, a peak or an error is the one that's reported. So it's proved that a design fits when its reported peaks do, but only tested that the true peaks are no higher.
 
-- **No root is lost.** The stages hold every pole and zero exactly as often as the design does, and there are no more stages than its order needs. Reading the roots from the form is only tested.
-- **Pairing.** No stage has more than two poles or two zeros. A zero pair only misses a nearer pole pair if that one has zeros that are at least as near. Poles and zeros that would make a stage with as many of each are only kept apart if one of them has a nearer match, or one that's as near and as even. Two pairs are as near as their nearest roots. The distance between two roots, and which real roots make a pair, are only tested.
+Of any design's stages:
+
+- **No root is lost.** The stages hold every pole and zero exactly as often as the design does. No stage has more than two of either, and there are no more stages than the design needs.
+- **Zeros go with the nearest poles that they can have.** A zero pair only misses a nearer pole pair if that one has zeros that are at least as near. In a tie, a match with as many zeros as poles beats one without. Two pairs are as near as their nearest roots. The distance between two roots, and which real roots make a pair, are only tested.
 - **No lopsided stage.** If a design has as many zeros as poles, and its zeros are all the same real number, every stage has as many zeros as poles. A mix of 0 and -0 is only tested.
-- **Coefficients.** A stage's ideal coefficients come from its own roots by the usual formulas, in floating point. Every stage has the same share of the gain, and just one takes a negative gain's sign. The size of that share is only tested, though it's checked on every call to be above 0.
-- **Rounding.** Each word is the nearest to its ideal coefficient at the design's word length, or the even one at a tie. It saturates at the limits and never wraps. The proof measures a coefficient by scaling it by a power of two, and that this loses nothing is only tested.
-- **Ordering.** Each node's peak is the sampled peak of just the stages up to it. The reported peak is the highest of those, and every ordering of the stages has a node that's at least as high. The design fits just when all of its nodes are within the headroom. A sampled peak is the highest sum of the stages' levels at some chosen frequencies, plus a margin. One stage's level, and that those frequencies and that margin cover the true peak, are only tested.
-- **A broken filter never fits.** A design gets no ordering just when a stage's rounded poles aren't all inside the unit circle, by the quadratic formula in exact numbers, or its numerator's words are all 0.
+- **A stage's ideal coefficients come from its own roots,** by the usual formulas, in floating point. Every stage has the same share of the gain, and just one takes a negative gain's sign. That the shares multiply to your gain is only tested.
+- **Each word is the nearest to its ideal coefficient,** or the even one at a tie. It saturates at the limits and never wraps. The proof scales a coefficient by a power of two, and that this loses nothing is only tested.
+- **No ordering has a lower peak than the chosen one.** Each node's peak comes from just the stages up to it, and the design's peak is the highest of those. The design fits just when every node's peak is within the headroom.
+- **A broken filter never fits.** A filter is *broken* if rounding puts a pole on or outside the unit circle, or makes a stage's b0, b1 and b2 all 0. A broken filter gets no ordering, and every other gets one.
 
 Of the download:
 
-- **Its rows** have each stage's own words, word length and peak, in the order that the stages run. A broken filter has none, and every other has them all, however far it strays.
+- **Its rows** have each stage's own words, word length and peak, in the order that the stages run. A broken filter has no rows, and every other has them all, however far it strays.
 - **`clips`** is true just when that row's peak is over the headroom, so it's false in every row just when the design fits.
 - **`saturates`** is true just when one of that row's words isn't what a format with no limits would give.
-- **`error_db`** is the filter's reported error in every row, and **`strays`** is true just when that's over the tolerance. That the reported error covers the true one is only tested.
-- **A design that's missing or doesn't work never gets 304.** Any other gets it just when it has a date, and the request's is at or after that. Reading and writing the headers are only tested.
-
-Writing the rows as CSV, and the route's giving them the saved design, are only tested.
+- **`error_db`** is the filter's error in every row, and **`strays`** is true just when that's over the tolerance.
+- **A design that's missing or broken never gets 304.** It's proved that a 304 only comes after the design has been found and its CSV made. That those two steps refuse a missing or broken design is only tested.
+- **Any other design gets 304** just when it has a date, and `If-Modified-Since` is at or after that.
 
 Of the table of word lengths:
 
-- **A row is what saving its word length would give.** There's one for each from 2 to 32. It has the error and the peak of the analysis that the pages and the download would be made from, and is marked as unstable, silent, saturating, fitting or within tolerance just when that analysis is. It has no error or peak just when the filter is unstable or silent. It passes just when the filter works, fits and is within tolerance.
+- **A row is what saving its word length would give:** the same error and peak, and the same verdicts on whether it's broken, saturates, fits and is within tolerance. There's a row for each length from 2 to 32. It passes just when the filter isn't broken, fits and is within tolerance.
 - **The word length that's named passes, and no shorter one does.** The longer ones that are listed are just those that fail. It only says that none passes if that's so, and then names the shortest that's within tolerance, if there's one.
 
-Caching the table and the analysis, and wording them as pages, are only tested.
+Of the saved designs, taking it on trust that the store keeps what it's given:
 
-Of the saved designs:
-
-- **An edit is saved, or a design deleted, just when that was asked from the current revision.** Otherwise nothing changes. That each page carries the right revision to that check, and what a refusal shows, are only tested.
-- **Every edit raises the revision,** in every route. This is also checked at each save.
-- **Every edit gives its design a later date,** in whole seconds, whatever the clock says, so no two of its versions share one. This holds in every route, and is also checked at each save. The date is the second after the time of the edit, or after the old date if that's later, and a new design's is the second in which it's added. That the routes pass the real time is only tested.
-- **Adding, editing or deleting a design changes no other.** These proofs take the store's word for what it does with a row.
+- **A valid edit is saved, or a design deleted, just when that was asked from the current revision.** Otherwise nothing changes.
+- **Every edit raises the design's revision and gives it a later date,** whatever the clock says, so no two of its versions share either. This holds in every route, but restoring a backup takes both back.
+- **A new design is dated at the second in which it's added.** An edit is dated at the next whole second, or a second after the old date if that's later.
+- **Adding, editing or deleting a design changes no other.**
 
 ## What's only tested
 
@@ -123,7 +123,7 @@ Of the saved designs:
 - That a coefficient that isn't marked as saturated moves by at most half a step.
 - Rounded poles and their sensitivities, against known cases and finite differences.
 - That a pole's margin at risk covers every move that half a step can cause, and no more, against a search of the nearby coefficients.
-- The pages, including that their verdicts, errors, peaks and order are the stages' own.
+- The pages, including what a refused edit or delete shows, and that their verdicts, errors, peaks and order are the stages' own.
 - That responses and tables are reused until the filter changes, and that the pages and the download show what was last saved, even while others are reading.
 - That the slowest table takes under 20 s, and holds up no other page.
 - That designs that were saved before there was a tolerance, a depth or a date still open, and keep their words.
