@@ -29,3 +29,35 @@ Each was seen, and may be deliberate.
 5. **A script's edit that leaves out the tolerance resets it.** Save the poles `0.9±0.3j` at 12 bits with a tolerance of 0.01, and `strays` is true. Post the same with no `tolerance`, as README.md's edit does, and it's false. Should a missing field keep its value?
 6. **A decimal comma makes two zeros.** The zero `0,5` is saved as 0 and 5, with no warning, though the headroom `6,5` is refused.
 7. **Many tables at once can hold up a large design,** though NOTES.md says that no other page waits. A 16-stage design's first download takes 0.05 s. It took 5.3 s behind five tables on one core, and 3.5 s behind 24 on four cores. Designs of up to 12 stages didn't wait.
+
+## 2027-01-07, at 538fc8c
+
+A second review of the same code, which looked where the first didn't. One new bug, in the charts. No wrong number in a table or a download was found, and no lost data or panic.
+
+### What was tried
+All of it was on the built server.
+- The 3,198 stage pages of 1,200 designs: elliptic filters, equalizers, notches, all-pass filters and real roots. Rounded poles, radii and slopes agreed with 40-digit sums, leaving aside a pole at 0, whose radius has no slope. No stage's own error was under a dense grid's, each chart's top was right, and each reused overview matched the first.
+- 25,000 extreme designs of up to 11 stages, with poles as near as 1e-16 to the unit circle, gains from 5e-324 to a million, and depths of 1 to 120 dB. No request failed or took a second.
+- The stage that's marked "Needs more bits first.", in 360 Butterworth and Chebyshev designs, and the charts of 24 hum notches.
+- Data that 1a00f5a saved opens and can be edited. Older builds refuse today's data, and leave it whole.
+- A write that the disk refuses gets 507, and the server recovers with every confirmed save. If the data's folder is replaced while in use, saves get 503.
+- Odd addresses, ids, cursors, methods and encodings, a foreign host name, and README.md's commands to add, edit and delete.
+
+This machine has no browser, so the charts were read from their coordinates. Nobody has yet reviewed how the pages look.
+
+### Bugs
+1. **The response chart draws a complete notch as only about 22 dB deep.**
+   - Input: the poles `0.792±0.594j`, the zeros `0.8±0.6j`, a gain of 1, 16 bits and a headroom of 6. Look at the chart on the stage's page, or the overview's linear one.
+   - Right answer: both curves reach the chart's bottom, at -100 dB, near the frequency 0.1024. The ideal zeros are on the unit circle, and so are the rounded ones, since b0 and b2 are both 16384. So both gains are 0 there.
+   - What it did: the ideal curve turns back at -22.3 dB and the rounded one at -22.5 dB, with no warning. With a depth of 100, the overview's logarithmic chart takes both down to -150 dB, while its linear one still says -22. At the default depth the logarithmic chart ends at -25 dB, so no chart shows the real depth.
+   - It's the usual case. All 24 hum notches (50 and 60 Hz, sampled at 250 to 8,000 Hz, with a Q of 10 or 30) are complete, and were drawn 20 to 43 dB deep. It can also show a change that rounding didn't make: 50 Hz at 8,000 Hz with a Q of 10 is drawn at -22 dB ideal and -43 dB rounded.
+
+### For the owner to decide
+Each was seen, and may be deliberate. The first two bear on the fix for the first review's bug, which is still there.
+1. **"Needs more bits first." can pass over the only unstable stage.** Take a fifth-order Butterworth high-pass filter, with the poles `0.99804246±0.00596405j, 0.9949229±0.00367446j, 0.99373647` and five zeros at 1, at 16 bits. Stage 2 alone is unstable, but stage 3 is marked, with 100.6% at risk against 100.2%. Stage 3 is poor too, with an error of 19.693 dB. Should a stage that doesn't work come first?
+2. **It can also pass over the stage that breaks the tolerance.** Take a Chebyshev low-pass filter, with the poles `0.99515152±0.030754j, 0.98939117±0.01266277j` and four zeros at -1, at 16 bits. Its error is 0.940 dB. The marked stage's own is 0.152 dB, and the other's is 0.924. Of the 109 Butterworth and Chebyshev designs that worked but strayed, 60 marked a stage that didn't have the largest error. Should the mark go by the error?
+3. **Pairing real roots with their neighbors can break a filter, or cost headroom.** It's NOTES.md's rule, but not one of the owner's eight. Should real roots be paired another way?
+   - The poles `0.999, 0.998, 0.2, 0.1` get "The rounded filter doesn't work" at 16 bits, since the first two share a stage. The stages `0.999, 0.2` and `0.998, 0.1` are both stable at 16 bits.
+   - With the poles `-0.9, 0.1, 0.9`, the zeros `-0.89, 0.89` and a gain of 1, the zero 0.89 isn't with the pole 0.9, which gets no zero. The peak is 5.531 dB, where each zero with its nearest pole would give 1.7 dB.
+4. **A script's misspelled field is dropped with no warning.** A post with `zeroes=1` saves a filter with no zeros, and its download has no flag set. An edit that leaves out `zeros` removes them too. Should an unknown field be refused?
+5. **An edit to a design that was just deleted loses what was typed.** It gets a bare 404, where an edit from an older copy gets its form back. Should it be offered as a new design?
