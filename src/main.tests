@@ -196,6 +196,53 @@ test "close poles that are far from the unit circle don't need bits before a not
   })
 }
 
+// Returns the text of each of the overview's rows that's said to need more bits first.
+fn marked_rows(fields: Fields) -> List<Text> {
+  rows_in(anonymous().get(saved(fields)).body).filter(row => row.contains("Needs more bits first."))
+}
+
+test "the stage with the largest error needs more bits first, even if it has no poles" {
+  with_server(() => {
+    poles = "0.99515152±0.030754j, 0.98939117±0.01266277j"
+    expect marked_rows(Fields { ..lowpass, poles, zeros: "-1, -1, -1, -1" }) is [row]
+      and row.contains("| 0.98939117 + 0.01266277j")
+      and row.contains("| 0.924 dB |")
+
+    zeros = "0.3±0.9j, -0.7±0.2j"
+    expect marked_rows(Fields { ..lowpass, poles: "", zeros, gain: "1", word_length: "8" }) is [row]
+      and row.contains("| 0.30000000 + 0.90000000j")
+  })
+}
+
+test "a stage whose coefficients are exact doesn't need more bits" {
+  with_server(() => {
+    resonator = Fields { ..loud, zeros: "1, -1, ±1j", headroom: "60", word_length: "12" }
+    for poles in ["0.98±0.1j, 0, 0", "0.98±0.1j"] {
+      expect marked_rows(Fields { ..resonator, poles }) is [row]
+        and row.contains("| 0.98000000 + 0.10000000j")
+    }
+
+    expect marked_rows(Fields { ..loud, poles: "0.5±0.5j, -0.25" }) == []
+  })
+}
+
+test "an unstable stage needs more bits before one that has more margin at risk" {
+  with_server(() => {
+    poles = "0.99804246±0.00596405j, 0.9949229±0.00367446j, 0.99373647"
+    expect marked_rows(Fields { ..lowpass, poles, zeros: "1, 1, 1, 1, 1" }) is [row]
+      and row.contains("| 0.99492290 + 0.00367446j")
+      and row.contains("Unstable:")
+  })
+}
+
+test "if every error is tiny, the stage with the most margin at risk needs more bits first" {
+  with_server(() => {
+    poles = "0.1±0.5j, 0.7±0.7j, -0.8±0.3j"
+    expect marked_rows(Fields { ..loud, poles, word_length: "32" }) is [row]
+      and row.contains("| 0.70000000 + 0.70000000j")
+  })
+}
+
 // Counts how often the server computes a design's responses during these steps.
 fn computations_in(steps: fn()) -> Int {
   since = checkpoint()
