@@ -7,6 +7,7 @@ import ./cascade { Cascade }
 import ./deviation { Deviation }
 import ./filter { Decibels, Filter }
 import ./fixed
+import ./neediest
 import ./plot
 import ./roots { Point }
 import ./sensitivity { Pole }
@@ -14,7 +15,7 @@ import ./word_lengths { Advice, Trial }
 
 pub fn overview(id: Str, filter: Filter, found: Analysis) -> Html {
   built = found.cascade
-  weakest = neediest_stage(built)
+  weakest = neediest.stage_of(found)
   var rows = List<Html>()
   for position, stage in built.stages {
     poles = sensitivity.poles_of(stage)
@@ -113,17 +114,6 @@ fn verdict(filter: Filter, built: Cascade) -> Html {
   }
 
   notice
-}
-
-// The position of the stage that has the pole with the most margin at risk.
-fn neediest_stage(built: Cascade) -> Size? {
-  var risks = List<(Size, F64)>()
-  for position, stage in built.stages {
-    for pole in sensitivity.poles_of(stage) { risks.push((position, pole.margin_at_risk())) }
-  }
-
-  (position, _) = try risks.max_by(((_, risk)) => risk)
-  position
 }
 
 fn warnings(filter: Filter, built: Cascade, position: Size) -> List<Text> {
