@@ -17,6 +17,7 @@
 11. A row of the table of word lengths says just what my design's page and download would say if I saved that word length, and no word length shorter than the one that's named passes.
 12. Once my design is left alone, its date stays the same, even across a restart, and my build stops fetching it.
 13. A design that's missing or doesn't work never gets 304.
+14. If a stage is unstable or silent, such a stage is marked "Needs more bits first." Otherwise no stage's error is more than 0.01 dB over the marked stage's.
 
 ## Other rules
 The owner has decided these eight:
@@ -41,7 +42,9 @@ The rest:
 - A peak gain is the rounded filter's largest gain for a steady tone, from the input to that node. A transient can overshoot it.
 - A reported peak is never under the true one, and is less than 0.002 dB over it.
 - The chosen ordering is one with the lowest peak, even when others would fit.
-- The stage that needs more bits first is the one whose pole has the most margin at risk, which the pages define. It counts the farthest move from the rounded pole, inward or outward, so for close poles it can be far from what the slopes suggest.
+- The stage that needs more bits first is one that's unstable or silent. If there's none, it has the largest error alone, as shown, of those that rounding changes, and errors of 0.01 dB or less count as equal. Among equals, the most margin at risk wins, and then the earliest stage. A stage with no poles has none at risk. If rounding changes no stage, none is marked.
+- Rounding changes a stage if one of its words isn't exactly its coefficient, as worked out in floats. By rule 14, a stage whose error is over 0.01 dB counts as changed too, though only extreme roots give one with exact words such an error.
+- The pages define a pole's margin at risk. It counts the farthest move from the rounded pole, inward or outward, so for close poles it can be far from what the slopes suggest.
 - If rounding makes a stage unstable, or its numerator zero, the stages are shown unordered, with no peaks, and the download gets 409. Such a filter has no error, and is never within tolerance. One that clips or saturates has an error as usual.
 - The tolerance is 0.01 to 100 dB and the depth is 1 to 120 dB, with up to three decimals. Blank or missing, in an edit too, they're 0.5 and 20, as they are for a design that was saved before there were such fields.
 - The floor is the whole ideal filter's peak less the depth. The error is the largest difference, at any frequency, between the whole filter's ideal and rounded gains in dB, once each is raised to the floor. A reported error is never under the true one, and is at most 0.01 dB over it.

@@ -93,6 +93,7 @@ Of any design's stages:
 - **Each word is the nearest to its ideal coefficient,** or the even one at a tie. It saturates at the limits and never wraps. The proof scales a coefficient by a power of two, and that this loses nothing is only tested.
 - **No ordering has a lower peak than the chosen one.** Each node's peak comes from just the stages up to it, and the design's peak is the highest of those. The design fits just when every node's peak is within the headroom.
 - **A broken filter never fits.** A filter is *broken* if rounding puts a pole on or outside the unit circle, or makes a stage's b0, b1 and b2 all 0. A broken filter gets no ordering, and every other gets one.
+- **"Needs more bits first." goes where the harm is.** If a stage is unstable or silent, such a stage is marked. Otherwise no stage has an error that's over both 0.01 dB and the marked stage's. A stage with exact words and an error of 0.01 dB or less is never marked, and there's a mark unless every stage is like that. Which of several equals gets it is only tested.
 
 Of the download:
 

@@ -28,6 +28,12 @@ pub fn of(request: Request, filter: Filter) -> Analysis {
 }
 
 pub fn analyze(filter: Filter) -> Analysis uses nothing {
+  // Just the stages that work have an error of their own.
+  claim result.stage_errors.size == result.cascade.stages.size
+  claim every at, it in result.cascade.stages {
+    (result.stage_errors[at] is not none) == (it.is_stable() and not it.is_silent())
+  }
+
   built = cascade.build(filter)
   floor_db = deviation.floor_of(built, filter.depth)
   worst = deviation.of_filter(built, floor_db)

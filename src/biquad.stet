@@ -91,6 +91,11 @@ pub fn Biquad.coefficients(self) -> List<(Text, Coefficient)> {
   [("b0", @b0), ("b1", @b1), ("b2", @b2), ("a1", @a1), ("a2", @a2)]
 }
 
+// Whether rounding leaves every coefficient as it was.
+pub fn Biquad.is_exact(self) -> Bool {
+  [@b0, @b1, @b2, @a1, @a2].all(it => fixed.value_of(it.word, @bits) == it.ideal)
+}
+
 // Whether every word is the one that a format with no limits would give.
 pub spec fn Biquad.is_within_format(self) -> Bool {
   every it in [@b0, @b1, @b2, @a1, @a2] { fixed.is_nearest(it.word, it.ideal, @bits) }

@@ -47,6 +47,9 @@ pub fn of_filter(built: Cascade, floor_db: F64) -> Deviation? {
 
 // The error that the filter would have if only the stage at this position were rounded.
 pub fn of_stage(built: Cascade, position: Size, floor_db: F64) -> Decibels? {
+  claim (result is not none)
+    == (built.stages[position].is_stable() and not built.stages[position].is_silent())
+
   stage = built.stages[position]
   if not stage.is_stable() or stage.is_silent() { return none }
   var rounded = List<Shape?>.filled(built.stages.size, none)

@@ -165,7 +165,7 @@ test "a stage that's unstable, silent or saturated is pointed out" {
   })
 }
 
-test "the stage with the most margin at risk is the one that needs more bits" {
+test "a sharp resonance needs more bits before damped ones" {
   with_server(() => {
     page = anonymous().get(saved(Fields { ..lowpass, poles: "0.1±0.5j, 0.7±0.7j, -0.8±0.3j" }))
     marked = page.body.split_text("<tr>").filter(row => row.contains("Needs more bits first."))
@@ -235,11 +235,29 @@ test "an unstable stage needs more bits before one that has more margin at risk"
   })
 }
 
+test "a stage with exact words is marked if the floats' own rounding gives it the largest error" {
+  with_server(() => {
+    // In floats, its a2 is 1 - 2^-29 and its b2 is 1. The notch is narrow enough to feel the rest.
+    poles = "0.5±0.8660254027090399j, 0.1"
+    zeros = "0.5±0.8660254037844387j"
+    expect marked_rows(Fields { ..loud, poles, zeros, word_length: "32", depth: "120" }) is [row]
+      and row.contains("| 0.220 dB |")
+  })
+}
+
 test "if every error is tiny, the stage with the most margin at risk needs more bits first" {
   with_server(() => {
     poles = "0.1±0.5j, 0.7±0.7j, -0.8±0.3j"
     expect marked_rows(Fields { ..loud, poles, word_length: "32" }) is [row]
       and row.contains("| 0.70000000 + 0.70000000j")
+  })
+}
+
+test "of stages that are equal in every way, the earliest is marked, and the overview says why" {
+  with_server(() => {
+    twins = Fields { ..loud, poles: "0.7±0.7j, 0.7±0.7j", gain: each("1", "1e-30") }
+    expect marked_rows(twins) is [row] and row.starts_with("Stage 1 |")
+    expect anonymous().get(saved(twins)).contains("the most margin at risk wins")
   })
 }
 

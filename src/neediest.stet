@@ -5,15 +5,49 @@ import ./filter { Decibels, Filter }
 import ./fixed
 import ./sensitivity
 
-// The position of the stage that has the pole with the most margin at risk.
+// Even a stage that rounding doesn't change may be reported to have this much error.
+const negligible: Decibels = 0.01
+
+// Returns the stage's position, or none if rounding changes no stage.
 pub fn stage_of(found: Analysis) -> Size? {
-  var risks = List<(Size, F64)>()
-  for position, stage in found.cascade.stages {
-    for pole in sensitivity.poles_of(stage) { risks.push((position, pole.margin_at_risk())) }
+  stages = found.cascade.stages
+  worst_stages(stages, found.stage_errors).max_by(at => margin_at_risk(stages[at]))
+}
+
+// The positions of the stages that rounding harms most, in order. A stage that's unstable or silent
+// has no error. One with a real error counts as changed even if its words are exact, since working
+// out its coefficients in floats has rounded them too.
+fn worst_stages(stages: [Biquad], errors: [Decibels?]) -> List<Size> {
+  require errors.size == stages.size
+
+  claim every at in result { at < stages.size }
+  claim if errors.has(none) {
+    result.size > 0 and every at in result { errors[at] is none }
   }
 
-  (position, _) = try risks.max_by(((_, risk)) => risk)
-  position
+  claim if not errors.has(none) {
+    every at in result {
+      errors[at] is some(own)
+        and every error in errors { error is some(it) and it <= max(own, 0.01) }
+    }
+  }
+
+  claim every at in result { not is_left_alone(stages[at], errors[at]) }
+  claim if result.is_empty() {
+    every at, it in stages { is_left_alone(it, errors[at]) }
+  }
+
+  positions: List<Size> = List.filled_by(stages.size, at => at)
+  if errors.has(none) { return positions.filter(at => errors[at] is none) }
+  if errors.filter_map(error => error).max() is some(largest) and largest > negligible {
+    return positions.filter(at => errors[at] == largest)
+  }
+
+  positions.filter(at => not stages[at].is_exact())
+}
+
+fn margin_at_risk(stage: Biquad) -> F64 {
+  sensitivity.poles_of(stage).map(pole => pole.margin_at_risk()).max() else 0.0
 }
 
 spec fn works(stage: Biquad) -> Bool { stage.is_stable() and not stage.is_silent() }

@@ -57,6 +57,10 @@ pub fn overview(id: Str, filter: Filter, found: Analysis) -> Html {
     <p class="note">The error is the most that rounding moves the filter's gain, at any frequency,
     down to a floor {filter.depth} dB under the ideal peak. A stage's is what that would be if it
     alone were rounded.</p>
+    <p class="note">The stage that's marked for more bits is one that's unstable or silent, if
+    there is one. Otherwise it has the largest error alone, of those that rounding changes, and
+    errors of 0.01 dB or less count as equal. Among equals, the most margin at risk wins, and then
+    the earliest stage.</p>
     <div class="figures">
     {plot.plane(built.stages)}
     {plot.response(found.curves, built.stages.size - 1, filter.headroom)}

@@ -14,8 +14,7 @@ pub data Pole {
   drift: F64,  // The farthest that the radius can move when each coefficient is off by half a step.
 }
 
-// The drift as a share of the ideal pole's distance from the unit circle. It's highest where more
-// bits are needed most.
+// The drift as a share of the ideal pole's distance from the unit circle.
 pub fn Pole.margin_at_risk(self) -> F64 { @drift / (1.0 - @ideal.radius()) }
 
 // Returns the stage's poles, with the one that's further right or higher first.
