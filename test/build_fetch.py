@@ -1,11 +1,12 @@
 #!/usr/bin/env python3
 """Runs README.md's fetch against the built server, as a firmware build would."""
-import http.client, os, shutil, subprocess, sys, time
+import http.client, os, shutil, socket, subprocess, sys, time
 from pathlib import Path
 
 FILE = Path("coefficients.csv")
 README = Path(__file__).parent.parent / "README.md"
-[FETCH] = [line for line in README.read_text().splitlines() if line.startswith("    curl") and " -z " in line]
+[FETCH] = [block for block in README.read_text().split("\n\n") if block.startswith("    ") and " -z " in block]
+PORT = int(os.environ["PORT"])
 
 if not shutil.which("curl"):
     Path(os.environ["SKIP_FILE"]).write_text("curl isn't installed")
@@ -13,7 +14,7 @@ if not shutil.which("curl"):
 
 
 def connect():
-    return http.client.HTTPConnection("127.0.0.1", int(os.environ["PORT"]), timeout=60)
+    return http.client.HTTPConnection("127.0.0.1", PORT, timeout=60)
 
 
 def save(path, pole, revision="", bits=16):
@@ -25,10 +26,39 @@ def save(path, pole, revision="", bits=16):
     return reply.getheader("location")
 
 
+def start_fetch(design, port):
+    env = dict(os.environ, design=f"http://127.0.0.1:{port}{design}", no_proxy="*")
+    return subprocess.Popen(FETCH, shell=True, env=env)
+
+
 def run_fetch(design):
     """Returns whether it succeeded."""
-    env = dict(os.environ, design=os.environ["URL"] + design, no_proxy="*")
-    return subprocess.run(FETCH, shell=True, env=env, timeout=60).returncode == 0
+    return start_fetch(design, PORT).wait(60) == 0
+
+
+def reply_to(caller):
+    """Passes a caller's request on to the server, and returns all of the reply."""
+    request = b""
+    with caller.makefile("rb") as lines:
+        while (line := lines.readline()).strip():
+            request += line
+
+    with socket.create_connection(("127.0.0.1", PORT), 60) as upstream:
+        upstream.sendall(request + b"connection: close\r\n\r\n")
+        return upstream.makefile("rb").read()
+
+
+def run_spoiled_fetch(design, spoil):
+    """The fetch gets what `spoil` makes of the server's reply. Returns whether it succeeded."""
+    fetch = start_fetch(design, PORT + 1)
+    with relay.accept()[0] as caller:
+        caller.sendall(spoil(reply_to(caller)))
+
+    return fetch.wait(60) == 0
+
+
+def cut_in_row(reply):
+    return reply[:reply.index(b"1,16384,0,0,") + 14]
 
 
 def has_a1(word):
@@ -48,9 +78,26 @@ def status_with_dates(design, *dates):
     return client.getresponse().status
 
 
+def a_cut_fetch_leaves_the_file_as_it_was():
+    tone = save("/designs", 0.5)
+    assert not run_spoiled_fetch(tone, cut_in_row) and not FILE.exists()
+    assert run_fetch(tone) and has_a1(-8192)
+    first = snapshot()
+    save(tone, 0.25, 0)
+    assert not run_spoiled_fetch(tone, cut_in_row) and snapshot() == first
+    assert run_fetch(tone) and has_a1(-4096)
+    second = snapshot()
+    assert run_fetch(tone) and snapshot() == second
+    FILE.unlink()
+
+
+relay = socket.create_server(("127.0.0.1", PORT + 1))
+relay.settimeout(60)
 server = subprocess.Popen([os.environ["PROGRAM"]], stdout=subprocess.PIPE)
 try:
     assert server.stdout.readline().startswith(b"ready")
+    a_cut_fetch_leaves_the_file_as_it_was()
+
     tone = save("/designs", 0.5)
     assert run_fetch(tone) and has_a1(-8192)
     first = snapshot()
