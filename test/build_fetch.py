@@ -1,6 +1,6 @@
 #!/usr/bin/env python3
 """Runs README.md's fetch against the built server, as a firmware build would."""
-import http.client, os, shutil, socket, subprocess, sys, time
+import http.client, os, resource, shutil, signal, socket, subprocess, sys, time
 from pathlib import Path
 
 FILE = Path("coefficients.csv")
@@ -26,14 +26,14 @@ def save(path, pole, revision="", bits=16):
     return reply.getheader("location")
 
 
-def start_fetch(design, port):
+def start_fetch(design, port, **options):
     env = dict(os.environ, design=f"http://127.0.0.1:{port}{design}", no_proxy="*")
-    return subprocess.Popen(FETCH, shell=True, env=env)
+    return subprocess.Popen(FETCH, shell=True, env=env, **options)
 
 
-def run_fetch(design):
+def run_fetch(design, **options):
     """Returns whether it succeeded."""
-    return start_fetch(design, PORT).wait(60) == 0
+    return start_fetch(design, PORT, **options).wait(60) == 0
 
 
 def reply_to(caller):
@@ -43,6 +43,10 @@ def reply_to(caller):
         while (line := lines.readline()).strip():
             request += line
 
+    return raw_reply(request)
+
+
+def raw_reply(request):
     with socket.create_connection(("127.0.0.1", PORT), 60) as upstream:
         upstream.sendall(request + b"connection: close\r\n\r\n")
         return upstream.makefile("rb").read()
@@ -66,7 +70,7 @@ def has_a1(word):
 
 
 def snapshot():
-    return FILE.read_bytes(), FILE.stat().st_mtime_ns
+    return (FILE.read_bytes(), FILE.stat().st_mtime_ns) if FILE.exists() else None
 
 
 def status_with_dates(design, *dates):
@@ -91,11 +95,52 @@ def a_cut_fetch_leaves_the_file_as_it_was():
     FILE.unlink()
 
 
+def fill_disk():
+    signal.signal(signal.SIGXFSZ, signal.SIG_IGN)
+    resource.setrlimit(resource.RLIMIT_FSIZE, (100, 100))
+
+
+def whatever_goes_wrong_the_file_is_whole():
+    tone = save("/designs", 0.5)
+
+    # The first round has no file yet, and the second has an earlier version.
+    for revision, pole in enumerate([0.25, 0.75]):
+        save(tone, pole, revision)
+        before, names = snapshot(), set(os.listdir())
+        reply = raw_reply(f"GET {tone}/coefficients.csv HTTP/1.1\r\nhost: 127.0.0.1\r\n".encode())
+        whole = reply.partition(b"\r\n\r\n")[2]
+        for kept in range(len(reply)):
+            assert not run_spoiled_fetch(tone, lambda it: it[:kept]) and snapshot() == before, kept
+
+        for status in [b"206", b"302", b"404", b"503"]:
+            assert not run_spoiled_fetch(tone, lambda it: it.replace(b"200", status, 1)), status
+            assert snapshot() == before, status
+
+        assert not run_fetch(tone, preexec_fn=fill_disk) and snapshot() == before
+        assert set(os.listdir()) == names
+
+        # One fetch hangs in the middle of the row, another passes it, and then the first is killed.
+        hung = start_fetch(tone, PORT + 1, start_new_session=True)
+        with relay.accept()[0] as caller:
+            caller.sendall(cut_in_row(reply_to(caller)))
+            time.sleep(0.3)
+            assert snapshot() == before
+            assert run_fetch(tone) and FILE.read_bytes() == whole
+            latest = snapshot()
+            os.killpg(hung.pid, signal.SIGKILL)
+            hung.wait(60)
+
+        assert snapshot() == latest and run_fetch(tone) and snapshot() == latest
+
+    FILE.unlink()
+
+
 relay = socket.create_server(("127.0.0.1", PORT + 1))
 relay.settimeout(60)
 server = subprocess.Popen([os.environ["PROGRAM"]], stdout=subprocess.PIPE)
 try:
     assert server.stdout.readline().startswith(b"ready")
+    whatever_goes_wrong_the_file_is_whole()
     a_cut_fetch_leaves_the_file_as_it_was()
 
     tone = save("/designs", 0.5)
