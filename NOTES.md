@@ -18,6 +18,7 @@
 12. Once my design is left alone, its date stays the same, even across a restart, and my build stops fetching it.
 13. A design that's missing or doesn't work never gets 304.
 14. If a stage is unstable or silent, such a stage is marked "Needs more bits first." Otherwise no stage's error is more than 0.01 dB over the marked stage's.
+15. My build is never left with part of a download.
 
 ## Other rules
 The owner has decided these eight:

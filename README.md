@@ -48,12 +48,21 @@ A script's delete now needs the design's revision, as its edit does. That's the 
 
 The download's `Last-Modified` says when its design was last saved. So a build can run this every time, and the file is left alone while the design is unchanged:
 
-    curl -sf -R -z coefficients.csv -o coefficients.csv "$design/coefficients.csv"
+    (
+      scratch=$(mktemp -d coefficients.XXXXXX) || exit
+      trap 'rm -rf "$scratch"' EXIT
+      new=$scratch/new
+      code=$(curl -sf -R -z coefficients.csv -o "$new" -w '%{http_code}' "$design/coefficients.csv") || exit
+      if [ "$code" = 304 ]; then exit 0; fi
+      [ "$code" = 200 ] && [ -s "$new" ] && sync "$new" && mv "$new" coefficients.csv
+    )
 
-`-R` gives the file the design's date, and `-z` sends that back as `If-Modified-Since`. Keep the `-R`, or the file gets the time of the fetch, which can hide an edit that was made meanwhile. If the design is missing or doesn't work, curl fails, and the old file stays.
+`-R` gives the file the design's date, and `-z` sends that back as `If-Modified-Since`. Keep the `-R`, or the file gets the time of the fetch, which can hide an edit that was made meanwhile.
 
-- The file's time is all that's compared, so delete the file if it came from anywhere else, such as a checkout or another design.
-- The file's time is the save's, which can be earlier than what your build last compiled, if the save came during that build. `make` would miss that, unless you copy the file when it differs, and depend on the copy: `cmp -s coefficients.csv used.csv || cp coefficients.csv used.csv`.
+The download goes into a scratch folder, and only replaces your file once it's whole. So a fetch that fails, because the connection drops, the disk is full, or the design is missing or doesn't work, leaves your file as it was, or absent, and the next starts afresh. One that's killed may leave its scratch folder, which you can delete.
+
+- The file's time is all that's compared, so delete the file if it came from anywhere else, such as a checkout or another design. Delete it too after the server's data is restored from a backup, which takes the dates back.
+- The file's time is the save's, which can be earlier than what your build last compiled, if the save came during that build. `make` would miss that, unless you copy the file when it differs, and depend on the copy: `cmp -s coefficients.csv used.csv || { cp coefficients.csv used.new && mv used.new used.csv; }`.
 - An edit is dated at the next whole second, and no two versions of a design share a date. So edits that come faster than one a second put the date ahead of the clock for a while.
 - A design that was saved before there were dates is sent whole every time, until its next edit. Saving it unchanged will do.
 
@@ -129,6 +138,7 @@ Of the saved designs, taking it on trust that the store keeps what it's given:
 - That the slowest table takes under 20 s, and holds up no other page.
 - That designs that were saved before there was a tolerance, a depth or a date still open, and keep their words.
 - That a design's date stays the same until its next edit, even across a restart, and that the fetch above leaves the file alone until then, and brings the new rows afterward.
+- That the fetch never leaves part of a download, with the reply cut at every byte, a full disk, a kill, or two fetches at once. A power cut isn't tried.
 - That a saved design survives crashes, disk faults, and edits and deletes made at the same time.
 
 The ranges of a design's numbers are checked as it's saved. So is the limit of 100,000 designs, which a test reaches with many clients at once. NOTES.md has the limits, and the choices made where the spec is silent.
