@@ -1423,3 +1423,19 @@ test "whatever fails, the date changes just when the design does" {
     expect status_since(path, date) == if a1_of(path) == -8192 { 304 } else { 200 }
   })
 }
+
+test "a post with a misspelled field is refused, and changes nothing" {
+  with_server(() => {
+    (path, date) = dated_tone()
+    (list, sheet) = (anonymous().get("/").body, download(path).body)
+    added = anonymous().post("/designs", "{encoded(tone)}&zeroes=1", :form)
+    expect added.status() == 400 and added.contains("zeroes")
+    expect anonymous().get("/").body == list
+
+    typed = encoded(Fields { ..tone, poles: "0.25", revision: 0 })
+    edited = anonymous().post(path, "{typed}&tolerence=0.1", :form)
+    expect edited.status() == 400 and edited.contains("tolerence")
+    expect revision_in(open_editor(path), path) == 0
+    expect date_on(download(path)) == date and download(path).body == sheet
+  })
+}
