@@ -1,4 +1,5 @@
 // These tests run the real server on a simulated network, disk and clock.
+import multipart
 import tasks
 import time
 import server/scenarios { Reply, anonymous, checkpoint, move_clock, power_loss, start, wait }
@@ -1437,5 +1438,81 @@ test "a post with a misspelled field is refused, and changes nothing" {
     expect edited.status() == 400 and edited.contains("tolerence")
     expect revision_in(open_editor(path), path) == 0
     expect date_on(download(path)) == date and download(path).body == sheet
+  })
+}
+
+type Encoding = urlencoded | multipart | with_file
+
+// With a file, the field at `odd` is sent as one.
+fn post_pairs(path: Str, pairs: [(Text, Text)], encoding: Encoding, odd: Int = -1) -> Reply {
+  if encoding is :urlencoded {
+    typed = pairs.map(((name, value)) => "{name.percent_encode()}={value.percent_encode()}")
+    return anonymous().post(path, typed.join("&"), :form)
+  }
+
+  var parts = List<multipart.Part>()
+  for at, (name, value) in pairs {
+    is_file = encoding is :with_file and at == odd
+    parts.push(
+      if is_file { :file(name, "a.txt", "text/plain", value.bytes) } else { :field(name, value) }
+    )
+  }
+
+  sent = multipart.encode(parts) catch _ { panic("any name can be sent") }
+  anonymous()
+    .with_header("content-type", sent.content_type)
+    .call_with_bytes("POST", path, sent.body)
+}
+
+// Returns what a browser would send from this page's form for a design.
+fn pairs_on(page: Reply) -> List<(Text, Text)> {
+  form = between(page.body, `class="design">`, "</form>") else panic("the page has the form")
+  form.split_text(` name="`).list()[1..].map(field => {
+    (name, rest) = field.cut('"')
+    value = if rest?.starts_with(" value=") == true {
+      between(field, `value="`, `"`)
+    } else {
+      between(field, ">", "<")
+    }
+
+    ("{name}", "{value else panic("a field has a value")}")
+  })
+}
+
+type Slip = plural | cut | capitals | spaced | bracketed | other(Text)
+
+fn misspelled(name: Str, slip: Slip) -> Text {
+  match slip {
+    :plural => "{name}s"
+    :cut => "{name[1..]}"
+    :capitals => name.upper_ascii()
+    :spaced => "{name} "
+    :bracketed => "{name}[]"
+    :other(text) => "<b>{text}"
+  }
+}
+
+test "a post is saved just when the form has each of its fields, and is otherwise told which not" (
+  slip: Slip,
+  which: u8,
+  place: u8,
+  is_blank: Bool,
+  encoding: Encoding,
+) {
+  with_server(() => {
+    path = saved(tone)
+    pairs = pairs_on(open_editor(path))
+    (list, sheet) = (anonymous().get("/").body, download(path))
+    name = misspelled(pairs[Int(which) % pairs.size].0, slip)
+    odd = Int(place) % (pairs.size + 1)
+    with_odd = pairs[..odd] + [(name, if is_blank { "" } else { "1" })] + pairs[odd..]
+    for action in ["/designs", path] {
+      reply = post_pairs(action, with_odd, encoding, odd)
+      expect reply.status() == 400 and reply.contains(name) and not reply.body.contains("<b>")
+    }
+
+    expect anonymous().get("/").body == list and pairs_on(open_editor(path)) == pairs
+    expect download(path).body == sheet.body and date_on(download(path)) == date_on(sheet)
+    for action in ["/designs", path] { expect post_pairs(action, pairs, encoding).status() == 303 }
   })
 }
