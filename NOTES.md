@@ -19,6 +19,7 @@
 13. A design that's missing or doesn't work never gets 304.
 14. If a stage is unstable or silent, such a stage is marked "Needs more bits first." Otherwise no stage's error is more than 0.01 dB over the marked stage's.
 15. My build is never left with part of a download.
+16. A post with an unknown field never adds or edits a design.
 
 ## Other rules
 The owner has decided these eight:
@@ -60,6 +61,7 @@ The rest:
 - The download is marked `no-store`, so a browser fetches it each time, and doesn't guess from an old date that its copy is still good.
 - An edit from an older copy gets 409 and its form back. Saving that again replaces the newer design, and deleting from it removes that design.
 - A delete from an older copy gets 409 and the edit page, filled from the design as it's saved now, with a notice. Deleting from that page works, unless another save has landed.
+- A post that adds or edits, and has fields that the form doesn't, gets 400 and an error page that names them, even if they're blank. That comes before any other mistake, an older revision or a missing design. A file input with no file counts as not sent, and a delete ignores unknown fields.
 - A page that comes back for a mistake in a field has the revision that was sent, or none if none was.
 - A revision that isn't an integer, or doesn't fit in 64 bits, gets 400, even if the design doesn't exist.
 - The z-plane leaves out a zero that's outside the picture, which grows to hold a radius of up to 4.

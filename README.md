@@ -16,7 +16,9 @@ A script can post the same form as a browser:
       --data-urlencode 'poles=0.8±0.4j, 0.7±0.15j' --data-urlencode 'zeros=-1, -1, 0.28±0.96j')
     curl -sf "$design/coefficients.csv"
 
-It prints a row for each stage, in the order that they run:
+A field that the form doesn't have, such as `zeroes`, gets 400 and a page that names it, and nothing is saved. An edit replaces the whole design, so a field that's left out counts as blank.
+
+The second command prints a row for each stage, in the order that they run:
 
     stage,b0,b1,b2,a1,a2,word_length,fraction_bits,peak_db,clips,saturates,error_db,strays
     1,1000,-560,1000,-26214,13107,16,14,-1.422,false,false,0.007,false
@@ -124,6 +126,7 @@ Of the saved designs, taking it on trust that the store keeps what it's given:
 - **Every edit raises the design's revision and gives it a later date,** whatever the clock says, so no two of its versions share either. This holds in every route, but restoring a backup takes both back.
 - **A new design is dated at the second in which it's added.** An edit is dated at the next whole second, or a second after the old date if that's later.
 - **Adding, editing or deleting a design changes no other.**
+- **No route adds or edits a design until its post has passed the check for unknown fields.** That the check finds them is only tested.
 
 ## What's only tested
 

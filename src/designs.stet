@@ -1,7 +1,7 @@
 // The routes that keep the list of designs.
 import error
 import markup
-import server/http { Anyone, NoLimit, Request, Response }
+import server/http { Anyone, Body, Later, NoLimit, Request, Response }
 import server/rules
 import server/verbs { Verbs }
 import ./form { Fields, Refusal }
@@ -49,7 +49,8 @@ fn new_form(_: Anyone) -> Response {
   layout.respond(200, "New design", Fields.blank().html("/designs"))
 }
 
-fn create(_: Anyone<NoLimit>, request: Request, fields: Fields) -> Response {
+fn create(_: Anyone<NoLimit>, request: Request, body: Body, posted: Later<Fields>) -> Response {
+  fields = form.read(request, body, posted)
   design = fields.design() catch refusal {
     return layout.respond(400, "New design", fields.html("/designs", refusal))
   }
@@ -86,7 +87,14 @@ fn edit_page(status: u16, id: Str, fields: Fields, refusal: Refusal?) -> Respons
   )
 }
 
-fn update(_: Anyone<NoLimit>, request: Request, id: Str, fields: Fields) -> Response {
+fn update(
+  _: Anyone<NoLimit>,
+  request: Request,
+  id: Str,
+  body: Body,
+  posted: Later<Fields>,
+) -> Response {
+  fields = form.read(request, body, posted)
   edited = fields.design() catch refusal { return edit_page(400, id, fields, refusal) }
   database.write(request, rules.no_caller(), (state, tx) => {
     match state.save_edit(id, edited, fields.revision, tx.now) {

@@ -1,6 +1,9 @@
 // The form in which a design is entered.
+import error
 import markup
-import server/http
+import multipart
+import url
+import server/http { Body, Later, Request }
 import ./filter {
   Decibels, Depth, Filter, Gain, Headroom, Poles, Tolerance, Zeros, default_depth,
   default_tolerance,
@@ -20,6 +23,30 @@ pub data Fields is http.Form {
   tolerance: Text = "",
   depth: Text = "",
   revision: Int? = none,  // of the design that the form was filled from
+}
+
+const field_names: List<Text> = [
+  "name", "poles", "zeros", "word_length", "headroom", "gain", "tolerance", "depth", "revision",
+]
+
+// Fails with 400 if the post has a field that the form doesn't, which `posted` would just drop.
+pub fn read(request: Request, body: Body, posted: Later<Fields>) -> Fields {
+  unknown = Set.of(names_in(request, body)).keys().filter(name => not field_names.has(name))
+  if not unknown.is_empty() {
+    fail error.with_field(error.bad_request("the form has no such field"), unknown.join(", "))
+  }
+
+  posted.read()
+}
+
+fn names_in(request: Request, body: Body) -> List<Text> {
+  content_type = request.header("content-type") else ""
+  if not multipart.is_form(content_type) {
+    return url.parse_query(body.bytes.utf8_lossy()).map(pair => pair.name)
+  }
+
+  sent = multipart.read_with_files(content_type, body.bytes)
+  sent.fields.all.map(((name, _)) => name) + sent.files.map(file => file.header.field_name)
 }
 
 pub data Refusal { message: Text }

@@ -8,9 +8,14 @@ import server/config
 import server/http
 import server/saved_state
 import ./designs
+import ./form
 import ./layout
 import ./state { database }
 import ./workbench
+
+// No route adds or edits a design before its post has been checked for unknown fields.
+claim before state.State.add(_, _, _, _) inside designs.create { form.read returned _ }
+claim before state.State.save_edit(_, _, _, _, _) inside designs.update { form.read returned _ }
 
 fn add_routes(edit router: http.Router<()>) {
   designs.add_routes(edit router)

@@ -1433,6 +1433,9 @@ test "a post with a misspelled field is refused, and changes nothing" {
     expect added.status() == 400 and added.contains("zeroes")
     expect anonymous().get("/").body == list
 
+    several = anonymous().post("/designs", "x=1&revision=x&{"y&".repeat(30_000)}", :form)
+    expect several.status() == 400 and several.contains("<p>x, y: the form has no such field</p>")
+
     typed = encoded(Fields { ..tone, poles: "0.25", revision: 0 })
     edited = anonymous().post(path, "{typed}&tolerence=0.1", :form)
     expect edited.status() == 400 and edited.contains("tolerence")
