@@ -285,3 +285,20 @@ test "the stage that's marked is the one that the pages' own numbers point to" (
     expect row.contains("Needs more bits first.") == (expected == at)
   }
 }
+
+fn number_in(text: Str) -> F64 { text.to_float() else panic("it's a number") }
+
+// The curves of the chart that has this label, ideal first. A point is its x in pixels, and its
+// level as the axis reads.
+pub fn drawn_curves(page: Str, label: Str) -> List<List<(F64, F64)>> {
+  rest = page.cut_text("aria-label=\"{label}\"").1 else panic("the page has that chart")
+  chart = rest.cut_text("</svg>").0
+  ticks = chart.split_text(`text-anchor="end">`).list()[1..=7].map(it => number_in(it.cut('<').0))
+  (bottom, top) = (ticks[0], ticks[6])
+  chart.split_text("points='").list()[1..].map(curve => {
+    curve.cut('\'').0.words().map(point => {
+      [x, y] = point.split(',').map(it => number_in(it)) else panic("a point has two numbers")
+      (x, top - (top - bottom) * (y - 10.0) / 288.0)
+    })
+  })
+}
