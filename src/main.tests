@@ -1522,7 +1522,7 @@ test "a post is saved just when the form has each of its fields, and is otherwis
 
 // Returns the lowest level that each curve of a page's linear chart draws near this frequency.
 fn dips_on(page: Reply, frequency: F64) -> List<F64> {
-  report.drawn_curves(page.body, "Magnitude response").map(curve => {
+  report.drawn_chart(page.body, "Magnitude response").curves.map(curve => {
     near = curve.filter(((x, _)) => x.is_near(50.0 + 1120.0 * frequency, 0.5))
     near.map(((_, level)) => level).min() else panic("the curve has a point there")
   })
