@@ -64,4 +64,5 @@ The rest:
 - A post that adds or edits, and has fields that the form doesn't, gets 400 and an error page that names them, even if they're blank. That comes before any other mistake, an older revision or a missing design. A file input with no file counts as not sent, and a delete ignores unknown fields.
 - A page that comes back for a mistake in a field has the revision that was sent, or none if none was.
 - A revision that isn't an integer, or doesn't fit in 64 bits, gets 400, even if the design doesn't exist.
+- On both kinds of response chart, each curve shows the dip that a zero makes to within 1 dB, or reaches the chart's bottom if it's deeper.
 - The z-plane leaves out a zero that's outside the picture, which grows to hold a radius of up to 4.

@@ -137,6 +137,7 @@ Of the saved designs, taking it on trust that the store keeps what it's given:
 - Rounded poles and their sensitivities, against known cases and finite differences.
 - That a pole's margin at risk covers every move that half a step can cause, and no more, against a search of the nearby coefficients.
 - The pages, including what a refused edit or delete shows, and that their verdicts, errors, peaks and order are the stages' own.
+- That each curve of a response chart shows a zero's dip to within 1 dB, or reaches the chart's bottom, against a search by the textbook formula.
 - That responses and tables are reused until the filter changes, and that the pages and the download show what was last saved, even while others are reading.
 - That the slowest table takes under 20 s, and holds up no other page.
 - That designs that were saved before there was a tolerance, a depth or a date still open, and keep their words.

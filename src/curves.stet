@@ -20,12 +20,8 @@ pub data Curves is Json {
 pub fn of(built: Cascade) -> Curves {
   (ideal, rounded) = transfers(built)
 
-  // The even steps show the notches, and the others the resonances.
   var frequencies = List.filled_by(even_steps + 1, i => 0.5 * F64(i) / F64(even_steps))
-  frequencies.append(response.frequencies(ideal, phase_step))
-  frequencies.append(response.frequencies(rounded, phase_step))
-  frequencies.sort_by(frequency => frequency)
-  frequencies.dedup()
+  for stages in [ideal, rounded] { add_features(stages, edit frequencies) }
   Curves {
     ideal: at_nodes(ideal, frequencies),
     rounded: at_nodes(rounded, frequencies),
@@ -52,20 +48,42 @@ pub fn of_output(built: Cascade, worst: F64?) -> Output {
     lowest_frequency * (0.5 / lowest_frequency).pow(F64(i) / F64(log_steps))
   })
 
-  for stages in [ideal, rounded] {
-    frequencies.append(response.frequencies(stages, phase_step))
-    frequencies.append(stages.filter_map(stage => stage.notch()))
-  }
-
   if worst is some(frequency) { frequencies.push(frequency) }
+  for stages in [ideal, rounded] { add_features(stages, edit frequencies) }
   frequencies.retain(frequency => frequency >= lowest_frequency)
-  frequencies.sort_by(frequency => frequency)
-  frequencies.dedup()
   Output {
     ideal: at_nodes(ideal, frequencies).last() else panic("a filter has a stage"),
     rounded: at_nodes(rounded, frequencies).last(),
     frequencies,
   }
+}
+
+// Adds the frequencies that show each node's resonances and dips, and leaves them all in order.
+fn add_features(stages: [Transfer], edit frequencies: List<F64>) {
+  frequencies = merged(frequencies, response.frequencies(stages, phase_step))
+
+  // A dip is by a zero, or between two resonances. Closing in on one takes dozens of samples, so
+  // only those where a curve turns are kept.
+  by_zeros = response.frequencies(stages.map(it => it.inverse()), phase_step)
+  midpoints = List.filled_by(frequencies.size - 1, i => (frequencies[i] + frequencies[i + 1]) / 2.0)
+  fine = merged(frequencies, by_zeros + midpoints)
+  var turns = List<F64>()
+  for levels in at_nodes(stages, fine) {
+    var last_change = 0.0
+    for i in 0..levels.size - 1 {
+      change = levels[i + 1] - levels[i]
+      if change * last_change < 0.0 { turns.push(fine[i]) }
+      if change != 0.0 { last_change = change }
+    }
+  }
+
+  frequencies = merged(frequencies, turns)
+}
+
+fn merged(first: [F64], second: [F64]) -> List<F64> {
+  var all = (first + second).sorted_by(frequency => frequency)
+  all.dedup()
+  all
 }
 
 // The ideal stages, and the rounded ones if they work.

@@ -390,6 +390,24 @@ fn expect_dips(page: Html, label: Str, stages: [Biquad], x_of: fn(F64) -> F64?) 
   }
 }
 
+test "a dip between two sharp resonances is drawn too" {
+  filter = Filter {
+    poles: roots.parse(
+      "0.9050768374920535±0.4250557042114837j,".repeat(2) + "0.898534412835493±0.43772343180859374j"
+    ),
+    zeros: roots.parse(
+      "0.9106775390780699±0.413169131245959j,".repeat(2) + "0.9067849429540172±0.4215797092703003j"
+    ),
+    word_length: 12,
+    headroom: 6,
+    gain: 0.5,
+  }
+
+  page = overview("id", filter, analysis.analyze(filter))
+  ideal = drawn_chart(page.text(), "Magnitude response").curves[0]
+  expect ideal.any(((x, level)) => x.is_near(129.4, 0.3) and level.is_near(15.26, 1.0))
+}
+
 test "every curve goes to within 1 dB of each of its dips, or to the chart's bottom" (
   notches: Notches,
   turn: u8,

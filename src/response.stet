@@ -40,6 +40,16 @@ fn Quadratic.phase(self, frequency: F64) -> F64 {
   im.atan2(re)
 }
 
+// Reflects its roots into the unit circle, which keeps its level at every frequency. One at 1 or -1
+// moves in by a hair, or it would have no phase there.
+fn Quadratic.with_roots_inside(self) -> Quadratic {
+  Quadratic {
+    at_dc: max(@at_dc.abs(), 1e-40),
+    at_nyquist: max(@at_nyquist.abs(), 1e-40),
+    skew: @skew.hypot(max(-@at_dc * @at_nyquist, 0.0).sqrt()),
+  }
+}
+
 fn with_roots(pair: [Root]) -> Quadratic {
   var at_dc = 1.0, at_nyquist = 1.0, product = 1.0
   for root in pair {
@@ -89,11 +99,13 @@ pub fn Transfer.level(self, frequency: F64) -> F64 {
   @gain_db + @numerator.level(frequency) - @denominator.level(frequency)
 }
 
-// The frequency at which its zeros make a notch, if they do.
-pub fn Transfer.notch(self) -> F64? {
-  Quadratic { at_dc, at_nyquist, .. } = @numerator
-  if at_dc * at_nyquist <= 0.0 { return none }
-  (at_dc / at_nyquist).sqrt().atan() / pi
+// One over its gain, so that its dips can be found as peaks are.
+pub fn Transfer.inverse(self) -> Transfer {
+  Transfer {
+    numerator: @denominator,
+    denominator: @numerator.with_roots_inside(),
+    gain_db: -@gain_db,
+  }
 }
 
 // Returns rising frequencies from 0 to 0.5, between which the phase turns by at most `step`.
