@@ -1552,3 +1552,15 @@ test "a notch that isn't complete is drawn as deep as it is" {
     }
   })
 }
+
+const steady_tones = "Peaks are for steady tones. A step or other sudden change can go higher."
+
+test "a design that a step would clip still fits, but its pages say what a peak leaves out" {
+  with_server(() => {
+    path = saved(Fields { ..baseline, headroom: "1", word_length: "19" })
+    expect fitting_peak(path) == 0.001
+    for page in [path, "{path}/stages/1", "{path}/word-lengths"] {
+      expect anonymous().get(page).body.contains(steady_tones)
+    }
+  })
+}
