@@ -1564,3 +1564,22 @@ test "a design that a step would clip still fits, but its pages say what a peak 
     }
   })
 }
+
+test "whichever page shows one of a design's peaks says that they're for steady tones" {
+  with_server(() => {
+    path = saved(each(lowpass, loud, narrow, Fields { ..tone, gain: "3" }))
+    peaks = download(path).body.lines()[1..].map(row => "{row.split(',').list()[8]} dB")
+    var showing = 0
+    for (method, pattern) in scenarios.served_routes() {
+      if method != "GET" { continue }
+      for address in scenarios.fill_in_path(pattern, [path.trim_prefix("/designs/"), "1", "2"]) {
+        page = anonymous().get(address).body
+        if not peaks.any(peak => page.contains(peak)) { continue }
+        expect page.contains(steady_tones)
+        showing += 1
+      }
+    }
+
+    expect showing >= 2 + peaks.size  // the overview, the word lengths and each stage
+  })
+}
