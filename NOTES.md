@@ -7,7 +7,7 @@
 1. My coefficient is rounded to the nearest value that my word length can hold, with ties to even. One that's too large saturates, and never wraps.
 2. Each of my pole pairs and zero pairs is in exactly one stage, so the stages keep every pole and zero.
 3. A zero pair goes with its nearest pole pair, unless a zero pair that's at least as near has that one. Evening out a stage only settles a tie, and never beats a nearer match.
-4. If the page says that my design fits, no node of the rounded filter peaks above my headroom, at any frequency.
+4. If the page says that my design fits, no node of the rounded filter peaks above my headroom, for a steady tone of any frequency.
 5. If no ordering fits, the page says so and gives the lowest achievable peak. A filter that rounding makes unstable or silent never counts as fitting.
 6. The pages and the download show my design as it's saved now, and never an earlier version.
 7. A design that I saved isn't lost, in a crash or to someone who edits or deletes from an older copy.
@@ -41,7 +41,7 @@ The rest:
 - The filter is gain × Π(1 − zero/z) / Π(1 − pole/z), so having fewer zeros than poles adds no delay. One stage takes a negative gain's sign.
 - Real roots are made into pairs with their neighbors along the real axis, from the left, before zeros meet poles. Two pairs are as near as their nearest roots. A stage may have one pole or zero, or none.
 - Among equally near matches that want the same poles or the same zeros, one that gives its stage as many zeros as poles is made first. Distances are compared as floats, with no tolerance, so 0.3 is nearer to 0.1 than to 0.5.
-- A peak gain is the rounded filter's largest gain for a steady tone, from the input to that node. A transient can overshoot it.
+- A peak gain is the rounded filter's largest gain for a steady tone, from the input to that node. Each page that gives a peak says "Peaks are for steady tones. A step or other sudden change can go higher."
 - A reported peak is never under the true one, and is less than 0.002 dB over it.
 - The chosen ordering is one with the lowest peak, even when others would fit.
 - The stage that needs more bits first is one that's unstable or silent. If there's none, it has the largest error alone, as shown, of those that rounding changes, and errors of 0.01 dB or less count as equal. Among equals, the most margin at risk wins, and then the earliest stage. A stage with no poles has none at risk. If rounding changes no stage, none is marked.

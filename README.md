@@ -26,6 +26,8 @@ The second command prints a row for each stage, in the order that they run:
 
 A word stands for `word / 2^fraction_bits`, and a stage computes `y[n] = b0 x[n] + b1 x[n-1] + b2 x[n-2] - a1 y[n-1] - a2 y[n-2]`. A build should look at `clips`, `saturates` and `strays`, since such a design can still be downloaded. `error_db` is the whole filter's error, and `strays` says that it's over the tolerance, so both are the same in every row.
 
+Peaks are for steady tones. A step or other sudden change can go higher. So a design that fits can still clip: a high-pass filter that peaks at 0 dB turns a step from 1 to -1 into about 6 dB.
+
 The headroom is compared with the reported peak, which may be up to 0.002 dB over the true one, with no allowance, so even a plain wire (the pole `0` and a gain of 1) is said to clip by 0.001 dB at a headroom of 0.
 
 A number is the nearest float to what was typed, so a tie in decimals may not be one: at 5 bits, the poles `0.1±0.55j` get an a2 of 3, though 0.3125 is halfway between the words 2 and 3.

@@ -46,6 +46,7 @@ pub fn overview(id: Str, filter: Filter, found: Analysis) -> Html {
     <a href="/designs/{id}/word-lengths">Compare word lengths</a> {download}</nav>
     {tolerance_notice(filter, found.deviation)}
     {verdict(filter, built)}
+    {peak_note}
     <p>Words of {filter.word_length} bits, with {filter.word_length - 2} after the binary point.
     The headroom is {filter.headroom} dB. Each stage has a gain of {number(built.stage_gain)}.</p>
     <table>
@@ -68,6 +69,10 @@ pub fn overview(id: Str, filter: Filter, found: Analysis) -> Html {
     </div>
     """
 }
+
+// Every page that gives a peak has this.
+const peak_note: Html =
+  "<p>Peaks are for steady tones. A step or other sudden change can go higher.</p>"
 
 const margin_note: Html = """
   <p class="note">The margin at risk is about how far a pole's radius can move when each coefficient
@@ -149,6 +154,7 @@ pub fn stage_page(id: Str, filter: Filter, found: Analysis, position: Size) -> H
     {notices}
     <p>Peak gain at this stage's output: {decibels(built.node_peak(position))}.
     The headroom is {filter.headroom} dB.</p>
+    {peak_note}
     <p>Error if this stage alone were rounded: {decibels(found.stage_errors[position])}.</p>
     <h2>Poles</h2>
     {pole_table(sensitivity.poles_of(stage))}
@@ -238,6 +244,7 @@ pub fn word_length_page(id: Str, filter: Filter, trials: [Trial]) -> Html {
     {advice_notice(word_lengths.advise(trials))}
     <p>To pass, the rounded filter has to work, fit the headroom of {filter.headroom} dB, and have an
     error of at most {filter.tolerance} dB, down to a floor {filter.depth} dB under the ideal peak.</p>
+    {peak_note}
     <table>
     <tr><th>Bits</th><th>Error</th><th>Lowest achievable peak</th><th></th></tr>
     {rows}
