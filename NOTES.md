@@ -1,7 +1,7 @@
 # Notes
 
 ## Open questions about the spec
-- **May the download's date run ahead of the clock?** An HTTP date has whole seconds, so two versions could share one, and a build would then get 304 and keep the earlier one, against rule 6. So an edit is dated at the next whole second, and always at least a second after the date that it replaces. A lone edit's date is up to 1 s ahead, but 30 edits within a second put it about 30 s ahead, and `make` may warn of a file from the future until the clock catches up. HTTP asks for no date in the future. The alternative is to hold the date back until then, and send the download whole meanwhile, which bends rule 12.
+- **Is a name in a post's address a field?** Only the body is read as the form, so `POST /designs?zeroes=1`, or `?zeros=1`, saves the body's design and ignores the rest. Refusing it would stretch rule 16, and break a script that adds something to the address.
 
 ## Rules that must always hold
 1. My coefficient is rounded to the nearest value that my word length can hold, with ties to even. One that's too large saturates, and never wraps.
@@ -22,7 +22,7 @@
 16. A post with an unknown field never adds or edits a design.
 
 ## Other rules
-The owner has decided these eight:
+The owner has decided these:
 - A design may give a gain, and without one the ideal filter is scaled to peak at 0 dB. Every stage takes an equal share.
 - The nodes are the outputs of the stages, as in direct form I, and the last stage's output is one of them.
 - Coefficients have two integer bits, counting the sign, so they cover -2 up to one step under 2.
@@ -31,6 +31,11 @@ The owner has decided these eight:
 - The loser of a tie in nearness may end up at a farther pole. A tie between equally even matches goes to whichever is found first, which can cost headroom. With poles `0.5±0.5j, -0.5±0.5j`, the zeros `±0.75j, -1, -1` peak at 3.418 dB, while their mirror image `±0.75j, 1, 1` peaks at 0 dB.
 - The headroom is compared with the reported peak, with no allowance. A false alarm of 0.002 dB is better than a false "fits".
 - A number is the nearest float to what was typed, and coefficients are worked out in floats. So `0.5376±0.8432j`, which is on the unit circle in decimals, is accepted, and then shown as unstable.
+- The download's date may run ahead of the clock. An HTTP date has whole seconds, and no two versions share one, so 30 edits within a second put it about 30 s ahead.
+- Restoring a backup takes the dates back, so a build's file has to be deleted afterward.
+- An edit replaces the whole design, so a field that's left out counts as blank. An edit to a deleted design gets 404.
+- A comma always separates roots, so `0,5` is two of them. Real roots are made into pairs with their neighbors along the real axis, from the left, before zeros meet poles, even where another pairing would be stable or peak lower.
+- Many tables of word lengths at once may slow a large design's first page or download.
 
 The rest:
 - A design has 1 to 16 stages, so at most 32 poles and 32 zeros, counting conjugates. The search for the best ordering doubles in cost with each stage.
@@ -39,7 +44,7 @@ The rest:
 - An ideal pole has to be inside the unit circle. A zero may be outside it.
 - A complex root needs its exact conjugate, which is either listed or given by ±.
 - The filter is gain × Π(1 − zero/z) / Π(1 − pole/z), so having fewer zeros than poles adds no delay. One stage takes a negative gain's sign.
-- Real roots are made into pairs with their neighbors along the real axis, from the left, before zeros meet poles. Two pairs are as near as their nearest roots. A stage may have one pole or zero, or none.
+- Two pairs are as near as their nearest roots. A stage may have one pole or zero, or none.
 - Among equally near matches that want the same poles or the same zeros, one that gives its stage as many zeros as poles is made first. Distances are compared as floats, with no tolerance, so 0.3 is nearer to 0.1 than to 0.5.
 - A peak gain is the rounded filter's largest gain for a steady tone, from the input to that node. Each page that gives a peak says "Peaks are for steady tones. A step or other sudden change can go higher."
 - A reported peak is never under the true one, and is less than 0.002 dB over it.
@@ -54,7 +59,7 @@ The rest:
 - A design is within tolerance when its reported error is at most its tolerance. If it isn't, its page has a warning above the headroom's notice, and it can still be downloaded.
 - A stage's own error is the filter's with that stage alone rounded, against the same floor. So a stage that works has one even if another is unstable or silent.
 - A word length passes when the filter works, fits the headroom and is within tolerance. Saturation is noted, and alone doesn't fail it. The row of one that doesn't work says only that, since it has no peak or error.
-- The table of word lengths names the shortest that passes, and any longer ones that don't. If there are none, it says that every longer one passes too, unless the shortest is 32 bits. If none passes, it names the shortest that's within tolerance, if there's one. It's reused while the design is unchanged, and no other page waits for it.
+- The table of word lengths names the shortest that passes, and any longer ones that don't. If there are none, it says that every longer one passes too, unless the shortest is 32 bits. If none passes, it names the shortest that's within tolerance, if there's one. It's reused while the design is unchanged, and one table alone holds up no other page.
 - The download's `Last-Modified` is its design's date, and no page has one. A new design is dated at the second in which it's added. Every edit that's accepted, even one that changes nothing, gives it a later date, even if the clock has been set back.
 - A GET or HEAD of the download gets 304 if its `If-Modified-Since` is at or after the design's date. One that isn't a date, or is sent twice, is ignored, and so are the other `If-` headers.
 - A design that was saved before there were dates has none, and is always sent whole, until its next edit.

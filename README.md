@@ -81,7 +81,7 @@ A design's *error* is the most that rounding moves its gain, in dB, at any frequ
 
    Its page says that it fits the headroom, but warns of an error of 20.732 dB at the frequency 0.000317. The logarithmic plot shows why: the rounded filter passes DC.
 
-2. Follow "Compare word lengths", to `$design/word-lengths`. It says that the shortest that passes is 19 bits, and that 22, 23 and 24 don't pass. A longer word can be worse, so check the row of the one that you'll use. A design of 16 stages takes about 8 s the first time.
+2. Follow "Compare word lengths", to `$design/word-lengths`. It says that the shortest that passes is 19 bits, and that 22, 23 and 24 don't pass. A longer word can be worse, so check the row of the one that you'll use. A design of 16 stages takes about 8 s the first time, and many tables at once may slow a large design's first page or download.
 
 3. Edit the design, and save it with 19 bits. The warning goes, and the download's row now ends in `0.231,false`:
 
