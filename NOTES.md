@@ -66,7 +66,7 @@ The rest:
 - The download is marked `no-store`, so a browser fetches it each time, and doesn't guess from an old date that its copy is still good.
 - An edit from an older copy gets 409 and its form back. Saving that again replaces the newer design, and deleting from it removes that design.
 - A delete from an older copy gets 409 and the edit page, filled from the design as it's saved now, with a notice. Deleting from that page works, unless another save has landed.
-- A post that adds or edits, and has fields that the form doesn't, gets 400 and an error page that names them, even if they're blank. That comes before any other mistake, an older revision or a missing design. A file input with no file counts as not sent, and a delete ignores unknown fields.
+- A post that adds or edits, and has fields that the form doesn't, gets 400 and an error page that names them, even if they're blank. That comes before any other mistake, an older revision or a missing design. A multipart body that's malformed, as by a name that it can't carry, gets 400 with no name. A file input with no file counts as not sent, and a delete ignores unknown fields.
 - A page that comes back for a mistake in a field has the revision that was sent, or none if none was.
 - A revision that isn't an integer, or doesn't fit in 64 bits, gets 400, even if the design doesn't exist.
 - On both kinds of response chart, each curve shows the dip that a zero makes to within 1 dB, or reaches the chart's bottom if it's deeper.

@@ -1453,18 +1453,33 @@ fn post_pairs(path: Str, pairs: [(Text, Text)], encoding: Encoding, odd: Int = -
     return anonymous().post(path, typed.join("&"), :form)
   }
 
-  var parts = List<multipart.Part>()
+  // `multipart.encode` would refuse some names that a caller can still send.
+  var body = ""
   for at, (name, value) in pairs {
-    is_file = encoding is :with_file and at == odd
-    parts.push(
-      if is_file { :file(name, "a.txt", "text/plain", value.bytes) } else { :field(name, value) }
-    )
+    quoted = name.replace("\"", "%22").replace("\r", "%0D").replace("\n", "%0A")
+    file = if encoding is :with_file and at == odd { `; filename="a.txt"` } else { "" }
+    body.add("--b\r\ncontent-disposition: form-data; name=\"{quoted}\"{file}\r\n\r\n{value}\r\n")
   }
 
-  sent = multipart.encode(parts) catch _ { panic("any name can be sent") }
   anonymous()
-    .with_header("content-type", sent.content_type)
-    .call_with_bytes("POST", path, sent.body)
+    .with_header("content-type", "multipart/form-data; boundary=b")
+    .call_with_bytes("POST", path, "{body}--b--\r\n")
+}
+
+// A name that multipart can't carry makes the body malformed, so a refusal can't quote it.
+fn can_carry(encoding: Encoding, name: Str) -> Bool {
+  if encoding is :urlencoded { return true }
+  _ = multipart.encode([:field(name, "")]) catch _ { return false }
+  true
+}
+
+test "a name that multipart can't carry is refused too" {
+  with_server(() => {
+    pairs = pairs_on(open_editor(saved(tone)))
+    for name in ["\u{FFFD}", "a\u{0}", "a\\"] {
+      expect post_pairs("/designs", pairs + [(name, "1")], :multipart).status() == 400
+    }
+  })
 }
 
 // Returns what a browser would send from this page's form for a design.
@@ -1511,7 +1526,8 @@ test "a post is saved just when the form has each of its fields, and is otherwis
     with_odd = pairs[..odd] + [(name, if is_blank { "" } else { "1" })] + pairs[odd..]
     for action in ["/designs", path] {
       reply = post_pairs(action, with_odd, encoding, odd)
-      expect reply.status() == 400 and reply.contains(name) and not reply.body.contains("<b>")
+      expect reply.status() == 400 and not reply.body.contains("<b>")
+      if can_carry(encoding, name) { expect reply.contains(name) }
     }
 
     expect anonymous().get("/").body == list and pairs_on(open_editor(path)) == pairs
