@@ -1,13 +1,12 @@
 import random
+import ./testing/samples { section_of }
 import ./response
 
-fn section(poles: Str, zeros: Str) -> Section {
-  Section { poles: roots.parse(poles), zeros: roots.parse(zeros) }
-}
-
 test "the band at one frequency is the gain there" {
-  exact =
-    section(each("", "0.5", "0.75, -0.5", "0.5±0.75j"), each("", "-0.5", "1.5, 0.25", "0.25±1.25j"))
+  exact = section_of(
+    each("", "0.5", "0.75, -0.5", "0.5±0.75j"),
+    each("", "-0.5", "1.5, 0.25", "0.25±1.25j"),
+  )
   stage = Biquad(exact, 0.3, 6)
   for frequency in [0.0, 0.01, 0.25, 0.37, 0.5] {
     span = Span.at(frequency)
@@ -87,8 +86,8 @@ test "a span's halves meet exactly, and end where it does" (seed: u64) {
 }
 
 test "a zero on the unit circle has no lower bound, and a pole beside it a finite upper one" {
-  band = ideal(section("±0.9999999999999999j", "1, -1"), 0.0).band(Span.all()[0])
+  band = ideal(section_of("±0.9999999999999999j", "1, -1"), 0.0).band(Span.all()[0])
   expect band.lowest() == -F64.infinity()
-  sharp = ideal(section("±0.9999999999999999j", ""), 0.0).band(Span.at(0.25))
+  sharp = ideal(section_of("±0.9999999999999999j", ""), 0.0).band(Span.at(0.25))
   expect 300.0 < sharp.low <= sharp.high < 320.0
 }

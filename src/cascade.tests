@@ -1,15 +1,7 @@
 import math { pi }
+import ./testing/samples { cascade_of, filter_of }
 import ./filter { Headroom }
 import ./fixed { WordLength }
-
-fn filter_of(
-  poles: Str,
-  zeros: Str,
-  word_length: WordLength = 16,
-  headroom: Headroom = 6,
-) -> Filter {
-  Filter { poles: roots.parse(poles), zeros: roots.parse(zeros), word_length, headroom }
-}
 
 fn Cascade.chosen(self) -> Choice { @choice else panic("the stages work") }
 
@@ -61,14 +53,14 @@ test "the lowest achievable peak is the least headroom that fits" {
 }
 
 test "a stage that cuts goes before the one that rings" {
-  cascade = build(Filter { ..filter_of("±0.99j, 0.5, 0.5", "±0.999j, 0.1±0.99j"), gain: 0.25 })
+  cascade = cascade_of("±0.99j, 0.5, 0.5", "±0.999j, 0.1±0.99j", gain: 0.25)
   expect cascade.stages.map(it => roots.format(it.section.poles)) == ["0±0.99j", "0.5\n0.5"]
-  ringing = build(Filter { ..filter_of("±0.99j", "±0.5j, 1, -1"), gain: 0.25 })
+  ringing = cascade_of("±0.99j", "±0.5j, 1, -1", gain: 0.25)
   expect ringing.stages.map(it => it.section.poles.size) == [0, 1]
 }
 
 test "without a gain, the filter is scaled to peak at 0 dB" {
-  cascade = build(filter_of("0.5", "-1"))
+  cascade = cascade_of("0.5", "-1")
   expect cascade.stages[0].b0.word == 4_096 and cascade.node_peak(0) == 0.001
   expect build(two_tones(6)).node_peak(2) is some(output) and -0.05 < output < 0.05
 }
@@ -78,20 +70,19 @@ test "a gain is shared equally, and keeps its sign" {
   expect cascade.stages.map(it => it.b0.word).sorted() == [-8_192, 8_192, 8_192]
 
   // A lone stage gets the gain exactly, so a tie is still a tie.
-  expect build(Filter { ..filter_of("0.5", "", 4), gain: each(0.375, 0.625) }).stages[0].b0.word
-    == 2
+  expect cascade_of("0.5", gain: each(0.375, 0.625), bits: 4).stages[0].b0.word == 2
 }
 
 test "a filter that rounding makes unstable or silent has no ordering" {
-  expect build(Filter { ..filter_of("0.999, ±0.5j", "", 8, 1000), gain: 1.0 }).choice is none
-  expect build(Filter { ..filter_of("0.5", "", 8), gain: 0.001 }).choice is none
+  expect build(filter_of("0.999, ±0.5j", gain: 1.0, bits: 8, headroom: 1000)).choice is none
+  expect cascade_of("0.5", gain: 0.001, bits: 8).choice is none
 }
 
 test "the most extreme filters are built" {
   poles = each("", "0", "0.9999999999999999,".repeat(4), "5e-324±5e-324j")
   zeros = each("0", "1, -1, 1", "1e6±1e6j, -1e6, 1e6")
   gain: filter.Gain? = each(none, 5e-324, -1e6)
-  expect build(Filter { ..filter_of(poles, zeros, each(2, 32)), gain }).stage_gain > 0.0
+  expect cascade_of(poles, zeros, gain, each(2, 32)).stage_gain > 0.0
 }
 
 test "any filter is built" (

@@ -1,18 +1,7 @@
-import ./filter { Filter }
-import ./fixed { WordLength }
-import ./roots
-
-fn cascade_of(poles: Str, word_length: WordLength) -> Cascade {
-  cascade.build(Filter {
-    poles: roots.parse(poles),
-    zeros: roots.parse("-1, -1, 1"),
-    word_length,
-    headroom: 6,
-  })
-}
+import ./testing/samples { cascade_of, filter_of }
 
 test "each node's curve rises to its reported peak, however sharp that is" {
-  built = cascade_of("0.70710±0.70710j, -0.6±0.79999j, 0.5", 24)
+  built = cascade_of("0.70710±0.70710j, -0.6±0.79999j, 0.5", "-1, -1, 1", bits: 24)
   curves = of(built)
   choice = built.choice else panic("the stages work")
   expect curves.ideal.size == 3 and curves.rounded.size == 3
@@ -26,19 +15,14 @@ test "each node's curve rises to its reported peak, however sharp that is" {
 }
 
 test "an unstable filter has only its ideal curves" {
-  curves = of(cascade_of("0.999", 8))
+  curves = of(cascade_of("0.999", "-1, -1, 1", bits: 8))
   expect curves.ideal.size == 2 and curves.rounded == []
 }
 
 test "the output's curves cover the logarithmic axis, and reach a narrow notch's bottom" {
-  built = cascade.build(Filter {
-    poles: roots.parse("0.599994±0.799992j, 0.5"),
-    zeros: roots.parse("0.6±0.8j"),
-    word_length: 20,
-    headroom: 12,
-    gain: 1.0,
-  })
-
+  built = cascade.build(
+    filter_of("0.599994±0.799992j, 0.5", "0.6±0.8j", gain: 1.0, bits: 20, headroom: 12)
+  )
   output = of_output(built, 0.123)
   expect output.frequencies.first() == 0.00001 and output.frequencies.last() == 0.5
   expect output.frequencies.has(0.123) and output.frequencies.is_sorted()
@@ -47,5 +31,5 @@ test "the output's curves cover the logarithmic axis, and reach a narrow notch's
     expect levels.first() == 6.02 and levels.last() == -3.52
   }
 
-  expect of_output(cascade_of("0.999", 8), none).rounded is none
+  expect of_output(cascade_of("0.999", "-1, -1, 1", bits: 8), none).rounded is none
 }

@@ -1,31 +1,17 @@
 import math { pi }
 import random
+import ./testing/samples { cascade_of, is_reported_for }
 import ./biquad { Biquad }
-import ./filter { Filter, Gain }
+import ./filter { Filter }
 import ./fixed { WordLength }
 import ./roots { Root }
-
-fn built_from(poles: Str, zeros: Str, gain: Gain?, word_length: WordLength) -> Cascade {
-  cascade.build(Filter {
-    poles: roots.parse(poles),
-    zeros: roots.parse(zeros),
-    word_length,
-    headroom: 6,
-    gain,
-  })
-}
 
 fn measured(built: Cascade, depth: Depth = 20) -> Deviation {
   of_filter(built, floor_of(built, depth)) else panic("the stages work")
 }
 
-// `cut` is the true error, cut to three decimals.
-pub fn is_reported_for(error: Decibels?, cut: Decibels) -> Bool {
-  error is some(it) and cut <= it <= cut + 0.011
-}
-
 test "a high-pass filter's error is found far down the frequency axis" {
-  baseline = built_from("0.99555712±0.00442323j", "1, 1", 0.99556697, 16)
+  baseline = cascade_of("0.99555712±0.00442323j", "1, 1", 0.99556697, 16)
   deep = measured(baseline)
   expect is_reported_for(deep.error, 20.730) and deep.frequency.is_near(0.00032, 0.000005)
   shallow = measured(baseline, 3)
@@ -34,7 +20,7 @@ test "a high-pass filter's error is found far down the frequency axis" {
 
 fn narrow_lowpass(word_length: WordLength) -> Cascade {
   poles = "0.99493055±0.01203293j, 0.98796664±0.00494932j"
-  built_from(poles, "-1, -1, -1, -1", 1.804e-9, word_length)
+  cascade_of(poles, "-1, -1, -1, -1", 1.804e-9, word_length)
 }
 
 test "each stage has the error that rounding it alone would cause" {
@@ -46,7 +32,7 @@ test "each stage has the error that rounding it alone would cause" {
 }
 
 test "the error may be worst where the ideal response meets the floor, or at the end" {
-  built = built_from("0.9", "", 0.1, 8)
+  built = cascade_of("0.9", "", 0.1, 8)
   expect is_reported_for(measured(built).error, 0.584)
   expect measured(built).frequency.is_near(0.163, 0.0005)
   expect is_reported_for(measured(built, 40).error, 0.589) and measured(built, 40).frequency > 0.499
@@ -54,16 +40,16 @@ test "the error may be worst where the ideal response meets the floor, or at the
 }
 
 test "a narrow notch's error is found, and its frequency has the digits to land on it" {
-  built = built_from("0.599994±0.799992j", "0.6±0.8j", 1.0, 20)
+  built = cascade_of("0.599994±0.799992j", "0.6±0.8j", 1.0, 20)
   found = measured(built)
   expect is_reported_for(found.error, 3.724) and found.frequency.is_near(0.147584, 0.000001)
   expect plain_error(built, [0], -20.0, found.frequency).is_near(3.724, 0.002)
 }
 
 test "a filter that saturates has an error as usual, and an exact one has next to none" {
-  expect is_reported_for(measured(built_from("0.5", "", 3.0, 16)).error, 3.522)
-  expect is_reported_for(measured(built_from("0.5", "", 1.0, 2)).error, 6.020)
-  expect measured(built_from("0.5", "", 1.0, each(3, 32))).error <= 0.003
+  expect is_reported_for(measured(cascade_of("0.5", "", 3.0, 16)).error, 3.522)
+  expect is_reported_for(measured(cascade_of("0.5", "", 1.0, 2)).error, 6.020)
+  expect measured(cascade_of("0.5", "", 1.0, each(3, 32))).error <= 0.003
 }
 
 test "a stage that's unstable or silent has no error, nor has its filter, but a sound stage has" {
@@ -71,7 +57,7 @@ test "a stage that's unstable or silent has no error, nor has its filter, but a 
   expect of_filter(silent, floor_of(silent, 20)) is none and of_stage(silent, 0, -20.0) is none
 
   // The sound stage's b0 rounds from 0.1 to 6/64, and nothing else in it moves.
-  unstable = built_from("±0.9999999999999999j, 0.5", "", 0.01, 8)
+  unstable = cascade_of("±0.9999999999999999j, 0.5", "", 0.01, 8)
   floor_db = floor_of(unstable, 20)
   expect of_filter(unstable, floor_db) is none
   errors = [0, 1].map(position => of_stage(unstable, position, floor_db))
@@ -81,7 +67,7 @@ test "a stage that's unstable or silent has no error, nor has its filter, but a 
 test "a notch that rounding doesn't move has no error, however narrow and deep" {
   // The poles' a2 is the last word under 1, so the floor is met 1e-16 from the zeros.
   radius = (1.0 - 1.0.ldexp(-30)).sqrt()
-  expect measured(built_from("±{radius}j", "±1j", 1.0, 32), 120).error <= 0.01
+  expect measured(cascade_of("±{radius}j", "±1j", 1.0, 32), 120).error <= 0.01
 }
 
 test "the floor is just under the peak less the depth, however sharp the peak" {
@@ -92,7 +78,7 @@ test "the floor is just under the peak less the depth, however sharp the peak" {
     ("±{radius}j", 1.0 / ((1.0 - radius) * (1.0 + radius))),
   ] {
     exact = 20.0 * peak.log10() - 12.5
-    expect exact - gap_db <= floor_of(built_from(poles, "", 1.0, 16), 12.5) <= exact + 1e-9
+    expect exact - gap_db <= floor_of(cascade_of(poles, "", 1.0, 16), 12.5) <= exact + 1e-9
   }
 }
 

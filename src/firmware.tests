@@ -1,15 +1,8 @@
 import ./filter { Headroom }
-import ./roots
+import ./testing/samples { filter_of }
 
 fn lines_for(poles: Str, zeros: Str, gain: F64, headroom: Headroom) -> List<Text> {
-  filter = Filter {
-    poles: roots.parse(poles),
-    zeros: roots.parse(zeros),
-    word_length: 8,
-    headroom,
-    gain,
-  }
-
+  filter = filter_of(poles, zeros, gain, 8, headroom)
   var writer = sheet(analysis.analyze(filter), filter) else panic("the stages work")
   writer.take_text().lines()[1..].map(line => "{line}")
 }

@@ -3,7 +3,7 @@ import multipart
 import tasks
 import time
 import server/scenarios { Reply, anonymous, checkpoint, move_clock, power_loss, start, wait }
-import ./deviation { is_reported_for }
+import ./testing/samples { is_reported_for }
 import ./filter { Decibels }
 import ./form { Fields }
 import ./report { rows_in }

@@ -1,4 +1,4 @@
-import ./pairing { Section }
+import ./testing/samples { biquad_of }
 
 const slope = Curves {
   frequencies: [0.0, 0.25, 0.5],
@@ -29,20 +29,16 @@ test "a distant headroom doesn't squeeze the curves" {
   expect svg.count("<polyline") == 1 and svg.contains("50,58 ") and not svg.contains("headroom")
 }
 
-fn stage(poles: Str, zeros: Str) -> Biquad {
-  Biquad(Section { poles: roots.parse(poles), zeros: roots.parse(zeros) }, 1.0, 6)
-}
-
 test "the plane marks each pole twice, and leaves out a distant zero" {
-  svg = plane([stage("0.5±0.51j", "-1, 1000")]).into_text()
+  svg = plane([biquad_of("0.5±0.51j", "-1, 1000", bits: 6)]).into_text()
   expect svg.count(ideal_color) == 4 and svg.count(rounded_color) == 4
   expect svg.count("<circle") == 1 and svg.contains("20.9")
 }
 
 test "the close-up is centered on the ideal pole, and shows where it moved" {
-  svg = close_up(stage("0.5±0.51j", "")).into_text()
+  svg = close_up(biquad_of("0.5±0.51j", "", bits: 6)).into_text()
   expect svg.contains("155,155 165,165") and svg.contains("153,164 167,164")
-  expect close_up(stage("", "-1")).text() == ""
+  expect close_up(biquad_of("", "-1", bits: 6)).text() == ""
 }
 
 const falling = Output {

@@ -1,5 +1,6 @@
 import json
 import math { pi }
+import ./testing/samples { filter_of }
 import ./filter { Depth, Gain, Headroom, Tolerance }
 import ./fixed { WordLength }
 import ./roots { Part, Root }
@@ -17,14 +18,7 @@ test "a point is shown with the sign of each part" {
 
 test "each row and each stage's page has that stage's own roots, peak and warnings" {
   // The stage with no poles is paired last, but has to run first.
-  filter = Filter {
-    poles: roots.parse("±0.99j"),
-    zeros: roots.parse("±0.5j, 1, -1"),
-    word_length: 8,
-    headroom: 23,
-    gain: 0.25,
-  }
-
+  filter = filter_of("±0.99j", "±0.5j, 1, -1", gain: 0.25, bits: 8, headroom: 23)
   found = analysis.analyze(filter)
   rows = overview("id", filter, found).into_text().split_text("<tr>").map(row => "{row}")[2..]
   pages = [0, 1].map(position => stage_page("id", filter, found, position).into_text())
@@ -40,7 +34,7 @@ test "each row and each stage's page has that stage's own roots, peak and warnin
 }
 
 test "a double pole is shown as having no slopes" {
-  filter = Filter { poles: roots.parse("0.5, 0.5"), zeros: [], word_length: 8, headroom: 6 }
+  filter = filter_of("0.5, 0.5", bits: 8)
   expect stage_page("id", filter, analysis.analyze(filter), 0).into_text().count("Unbounded") == 2
 }
 
@@ -121,13 +115,7 @@ pub fn rows_in(page: Str) -> List<Text> {
 }
 
 test "each number is under its own heading" {
-  filter = Filter {
-    poles: roots.parse("0.76, -0.3"),
-    zeros: roots.parse("-1"),
-    word_length: 6,
-    headroom: 12,
-    gain: 0.26,
-  }
+  filter = filter_of("0.76, -0.3", "-1", gain: 0.26, bits: 6, headroom: 12)
 
   // The rounded denominator is z² - 7/16 z - 1/4, and the gain at DC is 1.6. The true error is
   // 0.501 dB.
@@ -151,13 +139,7 @@ test "each number is under its own heading" {
 }
 
 test "a stage's page draws the response at its own output, and the overview the last stage's" {
-  filter = Filter {
-    poles: roots.parse("±0.9j, 0.5±0.5j, -0.8"),
-    zeros: [],
-    word_length: 8,
-    headroom: 6,
-  }
-
+  filter = filter_of("±0.9j, 0.5±0.5j, -0.8", bits: 8)
   found = analysis.analyze(filter)
   charts = [0, 1, 2].map(node => plot.response(found.curves, node, filter.headroom).into_text())
   expect overview("id", filter, found).into_text().contains(charts[2])
@@ -167,15 +149,7 @@ test "a stage's page draws the response at its own output, and the overview the 
 }
 
 test "the overview's logarithmic chart has the design's own floor and worst frequency" {
-  filter = Filter {
-    poles: roots.parse("0.9"),
-    zeros: [],
-    word_length: 8,
-    headroom: 6,
-    gain: 0.1,
-    depth: 15,
-  }
-
+  filter = Filter { ..filter_of("0.9", gain: 0.1, bits: 8), depth: 15 }
   found = analysis.analyze(filter)
   worst = found.deviation?.frequency else panic("the stage works")
   expect found.floor_db.is_near(-15.0, 0.002) and found.output.frequencies.has(worst)
@@ -206,7 +180,7 @@ test "a word length's row has its own numbers, and every reason why it doesn't p
     Trial { ..good, word_length: 7, peak: 7, fits: false },
   ]
 
-  filter = Filter { poles: roots.parse("0.5"), zeros: [], word_length: 4, headroom: 6 }
+  filter = filter_of("0.5", bits: 4)
   longer = List.filled_by(25, at => Trial { ..good, word_length: at + 8 })
   expect table_rows(word_length_page("id", filter, trials + longer))[..7] == [
     "Bits | Error | Lowest achievable peak | |",
@@ -391,18 +365,11 @@ fn expect_dips(page: Html, label: Str, stages: [Biquad], x_of: fn(F64) -> F64?) 
 }
 
 test "a dip between two sharp resonances is drawn too" {
-  filter = Filter {
-    poles: roots.parse(
-      "0.9050768374920535±0.4250557042114837j,".repeat(2) + "0.898534412835493±0.43772343180859374j"
-    ),
-    zeros: roots.parse(
-      "0.9106775390780699±0.413169131245959j,".repeat(2) + "0.9067849429540172±0.4215797092703003j"
-    ),
-    word_length: 12,
-    headroom: 6,
-    gain: 0.5,
-  }
-
+  poles =
+    "0.9050768374920535±0.4250557042114837j,".repeat(2) + "0.898534412835493±0.43772343180859374j"
+  zeros =
+    "0.9106775390780699±0.413169131245959j,".repeat(2) + "0.9067849429540172±0.4215797092703003j"
+  filter = filter_of(poles, zeros, gain: 0.5, bits: 12)
   page = overview("id", filter, analysis.analyze(filter))
   ideal = drawn_chart(page.text(), "Magnitude response").curves[0]
   expect ideal.any(((x, level)) => x.is_near(129.4, 0.3) and level.is_near(15.26, 1.0))

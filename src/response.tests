@@ -1,9 +1,6 @@
 import random
-import ./fixed { WordLength }
-
-fn section(poles: Str, zeros: Str) -> Section {
-  Section { poles: roots.parse(poles), zeros: roots.parse(zeros) }
-}
+import ./testing/samples { biquad_of, section_of }
+import ./fixed
 
 // The textbook formula, straight from the words.
 fn plain_level(stage: Biquad, frequency: F64) -> F64 {
@@ -26,8 +23,10 @@ fn is_just_above(reported: Int, true_db: F64) -> Bool {
 }
 
 test "ideal and rounded levels agree with the textbook formula" {
-  exact =
-    section(each("", "0.5", "0.75, -0.5", "0.5±0.75j"), each("", "-0.5", "1.5, 0.25", "0.25±1.25j"))
+  exact = section_of(
+    each("", "0.5", "0.75, -0.5", "0.5±0.75j"),
+    each("", "-0.5", "1.5, 0.25", "0.25±1.25j"),
+  )
   stage = Biquad(exact, 0.5, 16)
   for frequency in [0.0, 0.01, 0.2, 0.37, 0.5] {
     expected = plain_level(stage, frequency)
@@ -48,7 +47,7 @@ test "a resonance is found however sharp it is" {
 }
 
 test "the sharpest poles that 32 bits can hold are found at either end" {
-  var stage = Biquad(section("0, 0", ""), 1.0, 32)
+  var stage = biquad_of("0, 0", bits: 32)
   stage.a1.word = each(-1, 1) * 2_147_483_646
   stage.a2.word = 1_073_741_823
 
@@ -59,7 +58,7 @@ test "the sharpest poles that 32 bits can hold are found at either end" {
 test "an ideal pole may be as close to the unit circle as a float can be" {
   poles =
     each("0.9999999999999999, 0.9999999999999999", "-0.9999999999999999", "±0.9999999999999999j")
-  expect 300.0 < peak([ideal(section(poles, ""), 0.0)]) < 650.0
+  expect 300.0 < peak([ideal(section_of(poles, ""), 0.0)]) < 650.0
 }
 
 fn random_root(edit rng: random.Rng, largest: F64) -> Root {

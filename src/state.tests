@@ -1,7 +1,7 @@
-import ./roots
+import ./testing/samples { filter_of }
 
 fn may_save_as(revision: Int, date: Moment? = Moment.from_seconds(11)) -> Bool {
-  filter = Filter { poles: roots.parse("0.5"), zeros: [], word_length: 16, headroom: 6 }
+  filter = filter_of("0.5")
   var before = State {}
   before.designs.insert("a", Design {
     name: "Old",

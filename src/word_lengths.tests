@@ -1,11 +1,5 @@
 import ./analysis
-import ./deviation { is_reported_for }
-import ./filter { Gain, Headroom }
-import ./roots
-
-fn filter_of(poles: Str, zeros: Str, gain: Gain?, headroom: Headroom = 6) -> Filter {
-  Filter { poles: roots.parse(poles), zeros: roots.parse(zeros), word_length: 16, headroom, gain }
-}
+import ./testing/samples { filter_of, is_reported_for }
 
 test "a longer word can be worse" {
   baseline = filter_of("0.99555712±0.00442323j", "1, 1", 0.99556697)
@@ -29,21 +23,21 @@ test "the advice doesn't depend on the saved word length, even if that doesn't w
 }
 
 test "if none passes, the shortest that's within tolerance is named, if there's one" {
-  all = trials(filter_of("0.5", "", 1.0, 3))
+  all = trials(filter_of("0.5", "", 1.0, headroom: 3))
   expect all[0].fits and is_reported_for(all[0].error, 6.020)
   expect all[1..].all(it => is_reported_for(it.error, 0) and not it.fits)
   expect advise(all) == :none_passes(3)
-  expect advise(trials(filter_of("0.5", "", 3.0, 20))) == :none_passes(none)
+  expect advise(trials(filter_of("0.5", "", 3.0, headroom: 20))) == :none_passes(none)
 }
 
 test "saturation alone doesn't fail a word length" {
-  all = trials(filter_of("0.5", "", 2.0, 20))
+  all = trials(filter_of("0.5", "", 2.0, headroom: 20))
   expect all.all(it => it.saturates) and advise(all) == :passes(6, [])
 }
 
 test "each trial is what the filter's own analysis gives at that word length" {
-  filter = each(filter_of("0.8±0.4j, 0.7±0.15j", "-1, -1, 0.28±0.96j", none, 0.1), Filter {
-    ..filter_of("0.999, ±0.5j", "±3j", -0.2, 60),
+  filter = each(filter_of("0.8±0.4j, 0.7±0.15j", "-1, -1, 0.28±0.96j", headroom: 0.1), Filter {
+    ..filter_of("0.999, ±0.5j", "±3j", -0.2, headroom: 60),
     depth: 60,
     tolerance: 2,
   })
