@@ -6,7 +6,10 @@ import server/scenarios { Reply, anonymous, checkpoint, move_clock, power_loss, 
 import ./testing/samples { is_reported_for }
 import ./filter { Decibels }
 import ./form { Fields }
-import ./report { rows_in }
+import ./testing/readers {
+  SheetRow, between, drawn_chart, edit_links, error_on, field_in, fits_notice, notices_on, pairs_on,
+  revision_in, row_for, rows_in, sheet_rows, warning_notice, within_notice,
+}
 import ./state { Name }
 
 with scenarios
@@ -407,9 +410,7 @@ test "a deleted design is gone, though its responses were cached" {
 }
 
 // Returns b0, b1, b2, a1 and a2 of each stage in the download.
-fn words_of(path: Str) -> List<Text> {
-  download(path).body.lines()[1..].map(row => row.split(',').list()[1..6].join(","))
-}
+fn words_of(path: Str) -> List<List<Int>> { sheet_rows(download(path)).map(row => row.words) }
 
 // Returns the highest peak in dB, from the page of a design that has to fit.
 fn fitting_peak(path: Str) -> F64 {
@@ -430,10 +431,9 @@ test "a third-order high-pass filter has a first-order stage and a second-order 
     })
 
     expect fitting_peak(path).abs() <= 0.003
-    [first, second] = words_of(path).map(row => row.split(',').map(word => word.to_int()))
-      else panic("there are two stages")
-    expect first is [some(b0), some(b1), some(0), some(-4_150_610), some(0)] and b1 == -b0
-    expect second is [b0, _, b2, some(-8_344_457), some(4_150_611)] and b2 == b0
+    [first, second] = words_of(path) else panic("there are two stages")
+    expect first is [b0, b1, 0, -4_150_610, 0] and b1 == -b0
+    expect second is [b0, _, b2, -8_344_457, 4_150_611] and b2 == b0
     expect anonymous().get("{path}/stages/1").contains("0.98958248")
   })
 }
@@ -465,7 +465,7 @@ test "a lone pole that's equally near a lone zero and a zero pair gets the lone 
   with_server(() => {
     for poles in ["0.5, 0.5±0.625j", "0.5±0.625j, 0.5"] {
       path = saved(Fields { ..byte_wide, poles, zeros: "1, 1, 1", headroom: "6" })
-      expect words_of(path) == ["32,-32,0,-32,0", "32,-64,32,-64,41"]
+      expect words_of(path) == [[32, -32, 0, -32, 0], [32, -64, 32, -64, 41]]
     }
   })
 }
@@ -473,14 +473,14 @@ test "a lone pole that's equally near a lone zero and a zero pair gets the lone 
 test "a lone zero that's equally near a lone pole and a pole pair gets the lone pole" {
   with_server(() => {
     path = saved(Fields { ..byte_wide, poles: "0.75, 0.75, 0.75", zeros: "1, ±1j" })
-    expect words_of(path) == ["32,-32,0,-48,0", "32,0,32,-96,36"]
+    expect words_of(path) == [[32, -32, 0, -48, 0], [32, 0, 32, -96, 36]]
   })
 }
 
 test "a zero stays with its nearest pole, though a farther one would even out the stage" {
   with_server(() => {
     path = saved(Fields { ..byte_wide, poles: "0.25, 0.75±0.25j", zeros: "1" })
-    expect words_of(path) == ["32,0,0,-16,0", "32,-32,0,-96,40"]
+    expect words_of(path) == [[32, 0, 0, -16, 0], [32, -32, 0, -96, 40]]
   })
 }
 
@@ -532,16 +532,15 @@ table Version | fields: Fields                      | row: Str {
 
 fn expect_shown(path: Str, version: Version) {
   expect download(path).body.lines()[1..] == [version.row]
-  [_, b0, b1, _, a1, _, _, _, peak, clips, _, error, strays] =
-    version.row.split(',').list() else panic("a row has 13 cells")
+  row = SheetRow.read(version.row)
   overview = anonymous().get(path)
-  expect overview.contains("peak is {peak} dB")
-  expect overview.contains("Every node is within the headroom.") == (clips == "false")
-  expect overview.contains("The error is {error} dB")
-  expect overview.contains("Not within tolerance.") == (strays == "true")
+  expect overview.contains("peak is {row.peak_db} dB")
+  expect overview.contains("Every node is within the headroom.") == not row.clips
+  expect overview.contains("The error is {row.error_db} dB")
+  expect overview.contains("Not within tolerance.") == row.strays
   stage = anonymous().get("{path}/stages/1")
-  expect [b0, b1, a1].all(word => stage.body.contains("<td>{word}</td>"))
-  expect stage.contains("Clips:") == (clips == "true")
+  expect row.words.all(word => stage.body.contains("<td>{word}</td>"))
+  expect stage.contains("Clips:") == row.clips
 }
 
 type Slot = left | right
@@ -602,17 +601,6 @@ const tone = Fields { ..loud, name: "Tone", poles: "0.5", headroom: "20" }
 
 fn open_editor(path: Str) -> Reply { anonymous().get("{path}/edit") }
 
-fn between(text: Str, opening: Str, closing: Str) -> Str? {
-  rest = try text.cut_text(opening).1
-  rest.cut_text(closing).0
-}
-
-// Returns the revision that a browser would send with the page's form for `action`.
-fn revision_in(page: Reply, action: Str) -> Int? {
-  form = between(page.body, "action=\"{action}\"", "</form>") else panic("the page has that form")
-  (try between(form, `name="revision" value="`, `"`)).to_int()
-}
-
 fn save_from(page: Reply, path: Str, fields: Fields) -> Reply {
   submit(path, Fields { ..fields, revision: revision_in(page, path) })
 }
@@ -625,7 +613,7 @@ fn delete_from(page: Reply, path: Str) -> Reply {
   delete_with(path, revision_in(page, "{path}/delete").map(revision => "{revision}") else "")
 }
 
-fn a1_of(path: Str) -> Int? { (try words_of(path)[0].split(',').get(3)).to_int() }
+fn a1_of(path: Str) -> Int { sheet_rows(download(path))[0].a1() }
 
 // Saves Tone, opens its edit page twice, and saves the pole 0.25 from the first. Returns the
 // design's path and the second page.
@@ -815,14 +803,6 @@ test "a save is only lost to a page that has shown it or warned of it" (presses:
   })
 }
 
-// Returns where each row's "Edit" link goes, in the list's order.
-fn edit_links(list: Reply) -> List<Text> {
-  list.body.split_text("<li>").list()[1..].map(row => {
-    link = row.split_text("<a ").first_where(it => it.contains(">Edit</a></li>"))
-    "{between(link else "", "href='", "'") else "no link"}"
-  })
-}
-
 test "a design with an invisible name can be opened from the list" {
   with_server(() => {
     visible = saved(tone)
@@ -871,12 +851,8 @@ test "a number is the nearest float, so a tie in decimals may get the odd word" 
   with_server(() => {
     // In decimals, a2 is 0.3125, which is halfway between the words 2 and 3.
     expect words_of(saved(Fields { ..tone, poles: "0.1±0.55j", word_length: "5" }))
-      == ["8,0,0,-2,3"]
+      == [[8, 0, 0, -2, 3]]
   })
-}
-
-fn field_in(page: Reply, name: Str) -> Text {
-  "{between(page.body, "name=\"{name}\" value=\"", "\"") else panic("the page has that field")}"
 }
 
 test "a tolerance or a depth that's out of range comes back as it was typed, and isn't saved" {
@@ -933,25 +909,10 @@ const narrow = Fields {
   gain: "1.804e-9",
 }
 
-fn error_on(page: Reply) -> Decibels? {
-  Decibels.read(try between(page.body, "tolerance.</b> The error is ", " dB,"))
-}
-
 fn is_worst_near(page: Reply, frequency: F64, within: F64) -> Bool {
   shown = between(page.body, "worst at the frequency ", ".\n") else return false
   shown.to_float() is some(it) and it.is_near(frequency, within)
 }
-
-// Returns each notice's kind and its words in bold, from the top of the page.
-fn notices_on(page: Reply) -> List<Text> {
-  page.body.replace("\"", "'").split_text("<p class='notice").list()[1..].map(notice => {
-    "{notice.cut('\'').0.trim()}: {between(notice.cut_text("</p>").0, "<b>", "</b>") else ""}"
-  })
-}
-
-const fits_notice = "good: Every node is within the headroom."
-const warning_notice = "bad: Not within tolerance."
-const within_notice = "good: Within tolerance."
 
 test "a design that fits but has strayed gets a warning, above the headroom's notice" {
   with_server(() => {
@@ -1023,18 +984,14 @@ test "a design that has strayed can be downloaded, and every row says so" {
     ] {
       path = saved(fields)
       error = error_on(anonymous().get(path)) else panic("it has an error")
-      rows = download(path).body.lines()[1..]
-      expect not rows.is_empty() and rows.all(row => row.ends_with(",{error},{strays}"))
+      rows = sheet_rows(download(path))
+      expect not rows.is_empty()
+        and rows.all(row => row.error_db == "{error}" and row.strays == strays)
     }
   })
 }
 
 fn open_table(path: Str) -> Reply { anonymous().get("{path}/word-lengths") }
-
-// Returns the cells of a word length's row: its bits, error, peak and remarks.
-fn row_for(table_page: Reply, bits: Int) -> List<Text> {
-  rows_in(table_page.body)[bits - 1].split('|').map(cell => "{cell.trim()}")[..4]
-}
 
 test "the table leads from a warning to a word length that passes" {
   with_server(() => {
@@ -1058,7 +1015,7 @@ test "the table leads from a warning to a word length that passes" {
       and is_reported_for(error_on(page), 0.229)
     expect page.contains("The error is {row_for(before, 19)[1]},")
     expect page.contains("peak is {row_for(before, 19)[2]},")
-    expect download(path).body.lines()[1].ends_with(",false")
+    expect not sheet_rows(download(path))[0].strays
     expect row_for(open_table(path), 19)[0] == "19 (saved)"
 
     expect submit(path, Fields { ..longer, tolerance: "0.1", revision: 1 }).status() == 303
@@ -1121,10 +1078,10 @@ test "each row says what the page and the download say once its word length is s
       }
 
       expect page.contains("The error is {error},") and page.contains("peak is {peak},")
-      rows = sheet.body.lines()[1..].map(row => row.split(',').map(cell => "{cell}"))
-      expect remarks.contains("headroom") == rows.any(row => row[9] == "true")
+      rows = sheet_rows(sheet)
+      expect remarks.contains("headroom") == rows.any(row => row.clips)
       expect rows.all(
-        row => "{row[11]} dB" == error and row[12] == "{remarks.contains("tolerance")}"
+        row => "{row.error_db} dB" == error and row.strays == remarks.contains("tolerance")
       )
     }
   })
@@ -1156,12 +1113,12 @@ test "the table follows an edit to any part of the filter" {
     path = saved(smooth)
     for revision, version in Version.all {
       expect submit(path, Fields { ..version.fields, revision }).status() == 303
-      [_, _, _, _, _, _, bits, _, peak, clips, _, error, strays] =
-        version.row.split(',').list() else panic("a row has 13 cells")
-      row = row_for(open_table(path), bits.to_int() else panic("it's a number"))
-      expect row[..3] == ["{bits} (saved)", "{error} dB", "{peak} dB"]
-      expect row[3].contains("headroom") == (clips == "true")
-      expect row[3].contains("tolerance") == (strays == "true")
+      expected = SheetRow.read(version.row)
+      row = row_for(open_table(path), expected.word_length)
+      expect row[..3]
+        == ["{expected.word_length} (saved)", "{expected.error_db} dB", "{expected.peak_db} dB"]
+      expect row[3].contains("headroom") == expected.clips
+      expect row[3].contains("tolerance") == expected.strays
     }
   })
 }
@@ -1482,21 +1439,6 @@ test "a name that multipart can't carry is refused too" {
   })
 }
 
-// Returns what a browser would send from this page's form for a design.
-fn pairs_on(page: Reply) -> List<(Text, Text)> {
-  form = between(page.body, `class="design">`, "</form>") else panic("the page has the form")
-  form.split_text(` name="`).list()[1..].map(field => {
-    (name, rest) = field.cut('"')
-    value = if rest?.starts_with(" value=") == true {
-      between(field, `value="`, `"`)
-    } else {
-      between(field, ">", "<")
-    }
-
-    ("{name}", "{value else panic("a field has a value")}")
-  })
-}
-
 type Slip = plural | cut | capitals | spaced | bracketed | other(Text)
 
 fn misspelled(name: Str, slip: Slip) -> Text {
@@ -1538,7 +1480,7 @@ test "a post is saved just when the form has each of its fields, and is otherwis
 
 // Returns the lowest level that each curve of a page's linear chart draws near this frequency.
 fn dips_on(page: Reply, frequency: F64) -> List<F64> {
-  report.drawn_chart(page.body, "Magnitude response").curves.map(curve => {
+  drawn_chart(page.body, "Magnitude response").curves.map(curve => {
     near = curve.filter(((x, _)) => x.is_near(50.0 + 1120.0 * frequency, 0.5))
     near.map(((_, level)) => level).min() else panic("the curve has a point there")
   })
@@ -1584,7 +1526,7 @@ test "a design that a step would clip still fits, but its pages say what a peak 
 test "whichever page shows one of a design's peaks says that they're for steady tones" {
   with_server(() => {
     path = saved(each(lowpass, loud, narrow, Fields { ..tone, gain: "3" }))
-    peaks = download(path).body.lines()[1..].map(row => "{row.split(',').list()[8]} dB")
+    peaks = sheet_rows(download(path)).map(row => "{row.peak_db} dB")
     var showing = 0
     for (method, pattern) in scenarios.served_routes() {
       if method != "GET" { continue }

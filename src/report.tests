@@ -1,5 +1,6 @@
 import json
 import math { pi }
+import ./testing/readers { drawn_chart, numbers_in, table_rows }
 import ./testing/samples { filter_of }
 import ./filter { Depth, Gain, Headroom, Tolerance }
 import ./fixed { WordLength }
@@ -101,17 +102,6 @@ test "any design can be cached and shown, and is only said to fit if no node cli
     shown = stage_page("id", filter, found, position).into_text()
     expect shown.contains("Clips:") == (over.get(position) == true) and not shown.contains("NaN")
   }
-}
-
-fn table_rows(page: Html) -> List<Text> { rows_in(page.text()) }
-
-// The text of each row of a page's tables, with | between its cells and a space between lines.
-pub fn rows_in(page: Str) -> List<Text> {
-  page.replace("&#39;", "'").split_text("<tr>").map(row => "{row}")[1..].map(row => {
-    marked = row.cut_text("</tr>").0.replace("</th>", " | ").replace("</td>", " | ")
-    texts = marked.split('<').map(part => "{part.cut('>').1 else part}")
-    texts.join(" ").words().map(word => "{word}").join(" ")
-  })
 }
 
 test "each number is under its own heading" {
@@ -216,11 +206,6 @@ table Pair | text: Str {
 
 type Pairs = List<Pair> where it.size <= 4
 
-// Returns the numbers in one cell of a row.
-fn numbers_in(row: Str, cell: Size) -> List<F64> {
-  row.split('|').list()[cell].replace("%", "").words().filter_map(word => word.to_float())
-}
-
 test "the stage that's marked is the one that the pages' own numbers point to" (
   poles: Pairs,
   zeros: Pairs,
@@ -259,26 +244,6 @@ test "the stage that's marked is the one that the pages' own numbers point to" (
   for at, row in rows {
     expect row.contains("Needs more bits first.") == (expected == at)
   }
-}
-
-fn number_in(text: Str) -> F64 { text.to_float() else panic("it's a number") }
-
-// The ideal curve comes first. A point is its x in pixels, and its level as the axis reads.
-pub data Chart { curves: List<List<(F64, F64)>>, bottom: F64 }
-
-pub fn drawn_chart(page: Str, label: Str) -> Chart {
-  rest = page.cut_text("aria-label=\"{label}\"").1 else panic("the page has that chart")
-  chart = rest.cut_text("</svg>").0
-  ticks = chart.split_text(`text-anchor="end">`).list()[1..=7].map(it => number_in(it.cut('<').0))
-  (bottom, top) = (ticks[0], ticks[6])
-  curves = chart.split_text("points='").list()[1..].map(curve => {
-    curve.cut('\'').0.words().map(point => {
-      [x, y] = point.split(',').map(it => number_in(it)) else panic("a point has two numbers")
-      (x, top - (top - bottom) * (y - 10.0) / 288.0)
-    })
-  })
-
-  Chart { curves, bottom }
 }
 
 // How far a root is inside the unit circle, or how far it's turned from the others.
