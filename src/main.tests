@@ -2,10 +2,17 @@
 import multipart
 import tasks
 import time
-import server/scenarios { Reply, anonymous, checkpoint, move_clock, power_loss, start, wait }
+import server/scenarios { Reply, anonymous, move_clock, power_loss, start, wait }
 import ./testing/samples { is_reported_for }
 import ./filter { Decibels }
 import ./form { Fields }
+import ./testing/client {
+  a1_of, date_on, dated_tone, delete_with, download, encoded, expect_shown, fitting_peak,
+  open_editor, open_table, save_from, saved, server_time, submit, times_done, words_of,
+}
+import ./testing/forms {
+  TonePole, Version, baseline, coarse, loud, lowpass, narrow, silent, smooth, tone, unstable,
+}
 import ./testing/readers {
   SheetRow, between, drawn_chart, edit_links, error_on, field_in, fits_notice, notices_on, pairs_on,
   revision_in, row_for, rows_in, sheet_rows, warning_notice, within_notice,
@@ -14,7 +21,7 @@ import ./state { Name }
 
 with scenarios
 
-fn with_server(scenario: fn()) { scenarios.run(main, scenario) }
+pub fn with_server(scenario: fn()) { scenarios.run(main, scenario) }
 
 test "a new server has no designs, and its errors are pages" {
   with_server(() => {
@@ -22,40 +29,6 @@ test "a new server has no designs, and its errors are pages" {
     missing = anonymous().get("/nowhere")
     expect missing.status() == 404 and missing.contains("<h1>Error 404</h1>")
   })
-}
-
-// A fourth-order low-pass filter.
-const lowpass = Fields {
-  name: "Lowpass",
-  poles: "0.8±0.4j, 0.7±0.15j",
-  zeros: "-1, -1, 0.28±0.96j",
-  word_length: "16",
-  headroom: "6",
-}
-
-fn encoded(fields: Fields) -> Text {
-  pairs: List<(Text, Text)> = [
-    ("name", fields.name),
-    ("poles", fields.poles),
-    ("zeros", fields.zeros),
-    ("word_length", fields.word_length),
-    ("headroom", fields.headroom),
-    ("gain", fields.gain),
-    ("tolerance", fields.tolerance),
-    ("depth", fields.depth),
-    ("revision", if fields.revision is some(revision) { "{revision}" } else { "" }),
-  ]
-
-  pairs.map(((name, value)) => "{name}={value.percent_encode()}").join("&")
-}
-
-fn submit(path: Str, fields: Fields) -> Reply { anonymous().post(path, encoded(fields), :form) }
-
-// Saves a new design, and returns its page's path.
-fn saved(fields: Fields) -> Text {
-  reply = submit("/designs", fields)
-  expect reply.status() == 303
-  reply.header("location")
 }
 
 test "a saved design outlasts a power failure" {
@@ -88,16 +61,6 @@ test "a long list of designs comes in pages, newest first" {
     expect second.contains(paths[0]) and not second.contains(paths[1])
     expect edit_links(first) + edit_links(second) == paths.reversed().map(path => "{path}/edit")
   })
-}
-
-// Its one pole pair rounds to 0.5±0.5j.
-const coarse = Fields {
-  name: "Coarse",
-  poles: "0.5±0.51j",
-  zeros: "-1, -1",
-  word_length: "6",
-  headroom: "12",
-  gain: "0.25",
 }
 
 test "the pages compare a stage's ideal and rounded poles" {
@@ -136,9 +99,6 @@ test "a design or a stage that doesn't exist isn't found" {
   })
 }
 
-// Its gain is 4 at DC, which is 12.041 dB.
-const loud = Fields { ..lowpass, poles: "0.75", zeros: "", gain: "1" }
-
 test "a design that can't fit gets its lowest peak, and no claim of success" {
   with_server(() => {
     page = anonymous().get(saved(loud))
@@ -149,9 +109,6 @@ test "a design that can't fit gets its lowest peak, and no claim of success" {
     expect fitting.contains("within the headroom") and not fitting.contains("Clips")
   })
 }
-
-const unstable = Fields { ..loud, poles: "0.999", word_length: "8", headroom: "1000" }
-const silent = Fields { ..loud, gain: "1e-9" }
 
 test "a stage that's unstable, silent or saturated is pointed out" {
   with_server(() => {
@@ -265,17 +222,10 @@ test "of stages that are equal in every way, the earliest is marked, and the ove
   })
 }
 
-// Counts how often the server computes a design's responses during these steps.
-fn computations_in(steps: fn()) -> Int {
-  since = checkpoint()
-  steps()
-  since.log_lines().count(line => line.contains("computed the responses"))
-}
-
 test "responses are computed once for all of a design's pages and readers" {
   with_server(() => {
     path = saved(lowpass)
-    count = computations_in(() => {
+    count = times_done(:responses, () => {
       pages = tasks.map_index(4, _ => anonymous().get(path).body)
       expect pages.all(page => page == pages[0] and page.contains("Stage 2"))
       expect anonymous().get(path).body == pages[0]
@@ -285,8 +235,6 @@ test "responses are computed once for all of a design's pages and readers" {
     expect count == 1
   })
 }
-
-fn download(path: Str) -> Reply { anonymous().get("{path}/coefficients.csv") }
 
 test "the download has each stage's words, in the chosen order" {
   with_server(() => {
@@ -343,12 +291,12 @@ test "an edit to any part of the filter shows at once, and a new name computes n
 
     for revision, fields in edits {
       expect submit(path, Fields { ..fields, revision }).status() == 303
-      expect computations_in(() => sheets.push(download(path).body)) == 1
+      expect times_done(:responses, () => sheets.push(download(path).body)) == 1
     }
 
     expect Set.of(sheets).size == 6
     expect submit(path, Fields { ..edits[4], name: "Renamed", revision: 5 }).status() == 303
-    expect computations_in(() => { expect anonymous().get(path).contains("Renamed") }) == 0
+    expect times_done(:responses, () => { expect anonymous().get(path).contains("Renamed") }) == 0
   })
 }
 
@@ -407,17 +355,6 @@ test "a deleted design is gone, though its responses were cached" {
     expect anonymous().post("{path}/delete", "", :form).status() == 404
     expect download(other).status() == 200
   })
-}
-
-// Returns b0, b1, b2, a1 and a2 of each stage in the download.
-fn words_of(path: Str) -> List<List<Int>> { sheet_rows(download(path)).map(row => row.words) }
-
-// Returns the highest peak in dB, from the page of a design that has to fit.
-fn fitting_peak(path: Str) -> F64 {
-  page = anonymous().get(path)
-  expect page.contains("Every node is within the headroom.")
-  rest = page.body.cut_text("The highest peak is ").1 else panic("the page gives the peak")
-  rest.cut(' ').0.to_float() else panic("the peak is a number")
 }
 
 test "a third-order high-pass filter has a first-order stage and a second-order one, and fits" {
@@ -513,36 +450,6 @@ test "whatever fails, a confirmed new design is kept, and a deletion takes no ot
   })
 }
 
-// Its true error is 0.584 dB, or 0.284 dB with a depth of 3.
-const smooth = Fields { ..loud, poles: "0.9", gain: "0.1", word_length: "8" }
-
-// Each differs from `first` or `strayed` in one field, so they'd share an answer if the cache left
-// that out.
-table Version | fields: Fields                      | row: Str {
-  first       | loud                                | "1,16384,0,0,-12288,0,16,14,12.042,true,false,0.003,false"
-  poles       | Fields { ..loud, poles: "0.5" }     | "1,16384,0,0,-8192,0,16,14,6.022,true,false,0.003,false"
-  zeros       | Fields { ..loud, zeros: "0.75" }    | "1,16384,-12288,0,-12288,0,16,14,0.001,false,false,0.003,false"
-  bits        | Fields { ..loud, word_length: "8" } | "1,64,0,0,-48,0,8,6,12.042,true,false,0.003,false"
-  headroom    | Fields { ..loud, headroom: "13" }   | "1,16384,0,0,-12288,0,16,14,12.042,false,false,0.003,false"
-  sign        | Fields { ..loud, gain: "-1" }       | "1,-16384,0,0,-12288,0,16,14,12.042,true,false,0.003,false"
-  strayed     | smooth                              | "1,6,0,0,-58,0,8,6,0.001,false,false,0.586,true"
-  tolerance   | Fields { ..smooth, tolerance: "1" } | "1,6,0,0,-58,0,8,6,0.001,false,false,0.586,false"
-  depth       | Fields { ..smooth, depth: "3" }     | "1,6,0,0,-58,0,8,6,0.001,false,false,0.287,false"
-}
-
-fn expect_shown(path: Str, version: Version) {
-  expect download(path).body.lines()[1..] == [version.row]
-  row = SheetRow.read(version.row)
-  overview = anonymous().get(path)
-  expect overview.contains("peak is {row.peak_db} dB")
-  expect overview.contains("Every node is within the headroom.") == not row.clips
-  expect overview.contains("The error is {row.error_db} dB")
-  expect overview.contains("Not within tolerance.") == row.strays
-  stage = anonymous().get("{path}/stages/1")
-  expect row.words.all(word => stage.body.contains("<td>{word}</td>"))
-  expect stage.contains("Clips:") == row.clips
-}
-
 type Slot = left | right
 type Action = save(Slot, Version) | save_from_older(Slot, Version) | delete(Slot) | lose_power
 type Actions = List<Action> where it.size <= 10
@@ -597,23 +504,9 @@ test "a reader who is still waiting for the old responses doesn't bring them bac
   })
 }
 
-const tone = Fields { ..loud, name: "Tone", poles: "0.5", headroom: "20" }
-
-fn open_editor(path: Str) -> Reply { anonymous().get("{path}/edit") }
-
-fn save_from(page: Reply, path: Str, fields: Fields) -> Reply {
-  submit(path, Fields { ..fields, revision: revision_in(page, path) })
-}
-
-fn delete_with(path: Str, revision: Str) -> Reply {
-  anonymous().post("{path}/delete", "revision={revision}", :form)
-}
-
 fn delete_from(page: Reply, path: Str) -> Reply {
   delete_with(path, revision_in(page, "{path}/delete").map(revision => "{revision}") else "")
 }
-
-fn a1_of(path: Str) -> Int { sheet_rows(download(path))[0].a1() }
 
 // Saves Tone, opens its edit page twice, and saves the pole 0.25 from the first. Returns the
 // design's path and the second page.
@@ -737,13 +630,7 @@ test "of an edit and a delete at once, just one is done" {
   })
 }
 
-table Pole | typed: Str | a1: Int {
-  low      | "0.25"     | -4096
-  middle   | "0.5"      | -8192
-  high     | "0.75"     | -12_288
-}
-
-type Press = reload | save(Pole) | save_mistake | save_mistake_with_no_revision | delete
+type Press = reload | save(TonePole) | save_mistake | save_mistake_with_no_revision | delete
 type Presses = List<(Slot, Press)> where it.size <= 16
 
 // `is_informed` says that the tab has shown the latest save, or has warned of it.
@@ -755,7 +642,7 @@ fn press_until_deleted(presses: [(Slot, Press)]) -> Int {
   path = saved(tone)
   mistake = Fields { ..tone, word_length: "33" }
   var tabs = Map.of(Slot.all, slot => (slot, Tab { page: open_editor(path), is_informed: true }))
-  var kept = Pole.middle
+  var kept = TonePole.middle
   for done, (slot, press) in presses {
     tab = tabs.get(slot) else panic("both tabs are open")
     match press {
@@ -893,22 +780,6 @@ test "a tolerance and a depth outlast a restart, and missing ones are 0.5 and 20
   })
 }
 
-// A high-pass filter, for 0.5 Hz at 500 Hz.
-const baseline = Fields {
-  ..lowpass,
-  name: "Baseline",
-  poles: "0.99555712±0.00442323j",
-  zeros: "1, 1",
-  gain: "0.99556697",
-}
-
-const narrow = Fields {
-  ..lowpass,
-  poles: "0.99493055±0.01203293j, 0.98796664±0.00494932j",
-  zeros: "-1, -1, -1, -1",
-  gain: "1.804e-9",
-}
-
 fn is_worst_near(page: Reply, frequency: F64, within: F64) -> Bool {
   shown = between(page.body, "worst at the frequency ", ".\n") else return false
   shown.to_float() is some(it) and it.is_near(frequency, within)
@@ -990,8 +861,6 @@ test "a design that has strayed can be downloaded, and every row says so" {
     }
   })
 }
-
-fn open_table(path: Str) -> Reply { anonymous().get("{path}/word-lengths") }
 
 test "the table leads from a warning to a word length that passes" {
   with_server(() => {
@@ -1087,17 +956,11 @@ test "each row says what the page and the download say once its word length is s
   })
 }
 
-fn tables_in(steps: fn()) -> Int {
-  since = checkpoint()
-  steps()
-  since.log_lines().count(line => line.contains("tried 31 word lengths"))
-}
-
 test "a table is computed once for all its readers, and not for any other page" {
   with_server(() => {
     path = saved(smooth)
-    expect tables_in(() => expect_shown(path, :strayed)) == 0
-    count = tables_in(() => {
+    expect times_done(:word_lengths, () => expect_shown(path, :strayed)) == 0
+    count = times_done(:word_lengths, () => {
       pages = tasks.map_index(4, _ => open_table(path).body)
       expect pages.all(page => page == pages[0] and page.contains("8 (saved)"))
       expect submit(path, Fields { ..smooth, name: "Renamed", revision: 0 }).status() == 303
@@ -1140,12 +1003,6 @@ test "a reader who is still waiting for the old table doesn't bring it back" {
 
     expect open_table(path).contains("passes is 3 bits.")
   })
-}
-
-fn server_time() -> Moment { Moment.from_ms(checkpoint().at) }
-
-fn date_on(sheet: Reply) -> Moment {
-  time.parse_http(sheet.header("last-modified"), server_time()) else panic("it's an HTTP date")
 }
 
 // Saves an edit from the current copy, with 3 s before and after it.
@@ -1194,13 +1051,6 @@ fn download_since(path: Str, since: Str, method: Str = "GET") -> Reply {
 
 fn status_since(path: Str, since: Moment) -> Int {
   download_since(path, time.format_http(since)).status()
-}
-
-// Returns the path of a new Tone, and its date, once 3 s have passed.
-fn dated_tone() -> (Text, Moment) {
-  path = saved(tone)
-  wait(3s)
-  (path, date_on(download(path)))
 }
 
 test "a build that has the download gets 304 and no body" {
@@ -1309,8 +1159,8 @@ fn refreshed(path: Str, held: Reply) -> Reply {
 }
 
 type BuildStep =
-  | save(Pole)
-  | save_from_older(Pole)
+  | save(TonePole)
+  | save_from_older(TonePole)
   | fetch
   | pause
   | clock_back
@@ -1324,7 +1174,7 @@ test "a build is sent the download just when there's been a save since its copy"
 ) {
   with_server(() => {
     path = saved(tone)
-    var held = download(path), held_revision = 0, revision = 0, kept = Pole.middle
+    var held = download(path), held_revision = 0, revision = 0, kept = TonePole.middle
     for step in steps {
       match step {
         :save(pole) => {
