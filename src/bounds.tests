@@ -1,6 +1,6 @@
 import random
-import ./testing/samples { section_of }
 import ./response
+import ./testing/samples { section_of }
 
 test "the band at one frequency is the gain there" {
   exact = section_of(

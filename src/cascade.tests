@@ -1,7 +1,7 @@
 import math { pi }
-import ./testing/samples { cascade_of, filter_of }
 import ./filter { Headroom }
 import ./fixed { WordLength }
+import ./testing/samples { cascade_of, filter_of }
 
 fn Cascade.chosen(self) -> Choice { @choice else panic("the stages work") }
 

@@ -1,10 +1,10 @@
 import math { pi }
 import random
-import ./testing/samples { cascade_of, is_reported_for }
 import ./biquad { Biquad }
 import ./filter { Filter }
 import ./fixed { WordLength }
 import ./roots { Root }
+import ./testing/samples { cascade_of, is_reported_for }
 
 fn measured(built: Cascade, depth: Depth = 20) -> Deviation {
   of_filter(built, floor_of(built, depth)) else panic("the stages work")

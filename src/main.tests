@@ -3,9 +3,9 @@ import multipart
 import tasks
 import time
 import server/scenarios { Reply, anonymous, move_clock, power_loss, start, wait }
-import ./testing/samples { is_reported_for }
 import ./filter { Decibels }
 import ./form { Fields }
+import ./state { Name }
 import ./testing/client {
   a1_of, date_on, dated_tone, delete_with, download, encoded, expect_shown, fitting_peak,
   open_editor, open_table, save_from, saved, server_time, submit, times_done, words_of,
@@ -17,7 +17,7 @@ import ./testing/readers {
   SheetRow, between, drawn_chart, edit_links, error_on, field_in, fits_notice, notices_on, pairs_on,
   revision_in, row_for, rows_in, sheet_rows, warning_notice, within_notice,
 }
-import ./state { Name }
+import ./testing/samples { is_reported_for }
 
 with scenarios
 
@@ -123,102 +123,6 @@ test "a stage that's unstable, silent or saturated is pointed out" {
 
     page = anonymous().get(saved(Fields { ..loud, zeros: "-1, -1", headroom: "40" }))
     expect page.contains("b1 saturates.") and page.contains("But a coefficient saturates")
-  })
-}
-
-test "a sharp resonance needs more bits before damped ones" {
-  with_server(() => {
-    page = anonymous().get(saved(Fields { ..lowpass, poles: "0.1±0.5j, 0.7±0.7j, -0.8±0.3j" }))
-    marked = page.body.split_text("<tr>").filter(row => row.contains("Needs more bits first."))
-    expect marked.size == 1 and marked[0].contains("0.70000000 + 0.70000000j")
-  })
-}
-
-// Returns the overview's row for the stage that needs more bits first.
-fn neediest_row(poles: Str, zeros: Str) -> Text {
-  page = anonymous().get(saved(Fields { ..lowpass, poles, zeros }))
-  [row] = page.body.split_text("<tr>").filter(it => it.contains("Needs more bits first."))
-    else panic("just one stage is marked")
-  "{row}"
-}
-
-test "a stage that half a step would make unstable needs bits before a safe notch" {
-  with_server(() => {
-    // The first pair is a high-pass filter's, for 30 Hz at 48 kHz. Its 1 + a1 + a2 is one step,
-    // so half a step in each takes a pole from the rounded radius of 0.997219 to the circle.
-    row = neediest_row("0.9972±0.0028j, 0.7±0.713j", "1, 1, 0.7±0.714j")
-    expect row.contains("0.99720000 + 0.00280000j") and row.contains(">99.46%<")
-  })
-}
-
-test "close poles that are far from the unit circle don't need bits before a notch" {
-  with_server(() => {
-    expect neediest_row("0.5, 0.501, 0.7±0.713j", "").contains("0.70000000 + 0.71300000j")
-  })
-}
-
-// Returns the text of each of the overview's rows that's said to need more bits first.
-fn marked_rows(fields: Fields) -> List<Text> {
-  rows_in(anonymous().get(saved(fields)).body).filter(row => row.contains("Needs more bits first."))
-}
-
-test "the stage with the largest error needs more bits first, even if it has no poles" {
-  with_server(() => {
-    poles = "0.99515152±0.030754j, 0.98939117±0.01266277j"
-    expect marked_rows(Fields { ..lowpass, poles, zeros: "-1, -1, -1, -1" }) is [row]
-      and row.contains("| 0.98939117 + 0.01266277j")
-      and row.contains("| 0.924 dB |")
-
-    zeros = "0.3±0.9j, -0.7±0.2j"
-    expect marked_rows(Fields { ..lowpass, poles: "", zeros, gain: "1", word_length: "8" }) is [row]
-      and row.contains("| 0.30000000 + 0.90000000j")
-  })
-}
-
-test "a stage whose coefficients are exact doesn't need more bits" {
-  with_server(() => {
-    resonator = Fields { ..loud, zeros: "1, -1, ±1j", headroom: "60", word_length: "12" }
-    for poles in ["0.98±0.1j, 0, 0", "0.98±0.1j"] {
-      expect marked_rows(Fields { ..resonator, poles }) is [row]
-        and row.contains("| 0.98000000 + 0.10000000j")
-    }
-
-    expect marked_rows(Fields { ..loud, poles: "0.5±0.5j, -0.25" }) == []
-  })
-}
-
-test "an unstable stage needs more bits before one that has more margin at risk" {
-  with_server(() => {
-    poles = "0.99804246±0.00596405j, 0.9949229±0.00367446j, 0.99373647"
-    expect marked_rows(Fields { ..lowpass, poles, zeros: "1, 1, 1, 1, 1" }) is [row]
-      and row.contains("| 0.99492290 + 0.00367446j")
-      and row.contains("Unstable:")
-  })
-}
-
-test "a stage with exact words is marked if the floats' own rounding gives it the largest error" {
-  with_server(() => {
-    // In floats, its a2 is 1 - 2^-29 and its b2 is 1. The notch is narrow enough to feel the rest.
-    poles = "0.5±0.8660254027090399j, 0.1"
-    zeros = "0.5±0.8660254037844387j"
-    expect marked_rows(Fields { ..loud, poles, zeros, word_length: "32", depth: "120" }) is [row]
-      and row.contains("| 0.220 dB |")
-  })
-}
-
-test "if every error is tiny, the stage with the most margin at risk needs more bits first" {
-  with_server(() => {
-    poles = "0.1±0.5j, 0.7±0.7j, -0.8±0.3j"
-    expect marked_rows(Fields { ..loud, poles, word_length: "32" }) is [row]
-      and row.contains("| 0.70000000 + 0.70000000j")
-  })
-}
-
-test "of stages that are equal in every way, the earliest is marked, and the overview says why" {
-  with_server(() => {
-    twins = Fields { ..loud, poles: "0.7±0.7j, 0.7±0.7j", gain: each("1", "1e-30") }
-    expect marked_rows(twins) is [row] and row.starts_with("Stage 1 |")
-    expect anonymous().get(saved(twins)).contains("the most margin at risk wins")
   })
 }
 

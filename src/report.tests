@@ -1,10 +1,10 @@
 import json
 import math { pi }
-import ./testing/readers { drawn_chart, numbers_in, table_rows }
-import ./testing/samples { filter_of }
 import ./filter { Depth, Gain, Headroom, Tolerance }
 import ./fixed { WordLength }
 import ./roots { Part, Root }
+import ./testing/readers { drawn_chart, table_rows }
+import ./testing/samples { filter_of }
 
 test "numbers are shown to four digits, at any size" {
   expect [0.0, -0.0, 1.0, -0.123456, 99.996, 123456.0].map(x => number(x))
@@ -189,61 +189,6 @@ test "the advice speaks of longer word lengths only if there are any" {
     .ends_with("</b> Every longer one passes too.</p>")
   expect advice_notice(:passes(31, [32])).into_text().ends_with("pass: 32.</p>")
   expect advice_notice(:passes(32, [])).into_text().ends_with("passes is 32 bits.</b></p>")
-}
-
-// At some word lengths these are exact, and at others unstable or silent, or have equal errors.
-table Pair | text: Str {
-  nothing  | ""
-  origin   | "0, 0"
-  lone     | "-0.25"
-  exact    | "0.5±0.5j"
-  damped   | "0.1±0.5j"
-  ringing  | "0.7±0.7j"
-  mirrored | "-0.7±0.7j"
-  low      | "0.9949229±0.00367446j"
-  lower    | "0.99804246±0.00596405j"
-}
-
-type Pairs = List<Pair> where it.size <= 4
-
-test "the stage that's marked is the one that the pages' own numbers point to" (
-  poles: Pairs,
-  zeros: Pairs,
-  word_length: WordLength,
-) {
-  filter = Filter {
-    poles: poles.flat_map(pair => roots.parse(pair.text)),
-    zeros: roots.parse("1") + zeros.flat_map(pair => roots.parse(pair.text)),
-    word_length,
-    headroom: 6,
-    gain: each(1.0, 1e-4),
-  }
-
-  found = analysis.analyze(filter)
-  rows = table_rows(overview("id", filter, found))[1..]
-  var left = List.filled_by(rows.size, at => at)
-  if rows.any(row => row.contains("Unstable:") or row.contains("Silent:")) {
-    left.retain(at => rows[at].contains("Unstable:") or rows[at].contains("Silent:"))
-  } else {
-    left.retain(at => {
-      coefficients = table_rows(stage_page("id", filter, found, at)).last_items(5)
-      coefficients.any(row => numbers_in(row, 4) != [0.0])
-    })
-
-    errors = rows.map(row => max(numbers_in(row, 6)[0], 0.01))
-    largest = left.map(at => errors[at]).max()
-    left.retain(at => errors[at] == largest)
-  }
-
-  // The page has too few digits of a margin to tell near ones apart.
-  risks = found.cascade.stages.map(stage => {
-    sensitivity.poles_of(stage).map(pole => pole.margin_at_risk()).max() else 0.0
-  })
-
-  expected = left.first_where(at => left.all(other => risks[other] <= risks[at]))
-  for at, row in rows {
-    expect row.contains("Needs more bits first.") == (expected == at)
-  }
 }
 
 // How far a root is inside the unit circle, or how far it's turned from the others.

@@ -1,6 +1,6 @@
 import random
-import ./testing/samples { biquad_of, section_of }
 import ./fixed
+import ./testing/samples { biquad_of, section_of }
 
 // The textbook formula, straight from the words.
 fn plain_level(stage: Biquad, frequency: F64) -> F64 {

@@ -1,6 +1,6 @@
-import ./testing/samples { biquad_of }
 import ./fixed { WordLength }
 import ./pairing { Section }
+import ./testing/samples { biquad_of }
 
 test "a complex pole's radius depends only on a2" {
   [upper, lower] = poles_of(biquad_of("0.5±0.51j", bits: 6)) else panic("there are two")
