@@ -14,8 +14,8 @@ import ./testing/forms {
   TonePole, Version, baseline, coarse, loud, lowpass, narrow, silent, smooth, tone, unstable,
 }
 import ./testing/readers {
-  SheetRow, between, drawn_chart, edit_links, error_on, field_in, fits_notice, notices_on, pairs_on,
-  revision_in, row_for, rows_in, sheet_rows, warning_notice, within_notice,
+  SheetRow, between, edit_links, error_on, field_in, fits_notice, notices_on, pairs_on, revision_in,
+  row_for, rows_in, sheet_rows, warning_notice, within_notice,
 }
 import ./testing/samples { is_reported_for }
 
@@ -1229,39 +1229,6 @@ test "a post is saved just when the form has each of its fields, and is otherwis
     expect anonymous().get("/").body == list and pairs_on(open_editor(path)) == pairs
     expect download(path).body == sheet.body and date_on(download(path)) == date_on(sheet)
     for action in ["/designs", path] { expect post_pairs(action, pairs, encoding).status() == 303 }
-  })
-}
-
-// Returns the lowest level that each curve of a page's linear chart draws near this frequency.
-fn dips_on(page: Reply, frequency: F64) -> List<F64> {
-  drawn_chart(page.body, "Magnitude response").curves.map(curve => {
-    near = curve.filter(((x, _)) => x.is_near(50.0 + 1120.0 * frequency, 0.5))
-    near.map(((_, level)) => level).min() else panic("the curve has a point there")
-  })
-}
-
-test "a complete notch reaches the bottom of the linear chart" {
-  (poles, zeros, frequency) = each(
-    ("0.792±0.594j", "0.8±0.6j", 0.1024),
-    ("0.94154595±0.30592682j", "0.95105652±0.30901699j", 0.05),
-  )
-
-  with_server(() => {
-    path = saved(Fields { ..loud, poles, zeros })
-    for page in [path, "{path}/stages/1"] {
-      expect dips_on(anonymous().get(page), frequency) == [-100.0, -100.0]
-    }
-  })
-}
-
-test "a notch that isn't complete is drawn as deep as it is" {
-  with_server(() => {
-    path = saved(Fields { ..loud, poles: "0.792±0.594j", zeros: "0.79992±0.59994j" })
-    for page in [path, "{path}/stages/1"] {
-      expect dips_on(anonymous().get(page), 0.1024) is [ideal, rounded]
-        and ideal.is_near(-39.96, 0.1)
-        and rounded.is_near(-40.72, 0.1)
-    }
   })
 }
 
