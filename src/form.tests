@@ -1,3 +1,11 @@
+import server/scenarios { Reply, anonymous, power_loss, start }
+import ./main { with_server }
+import ./testing/client {
+  date_on, dated_tone, download, encoded, open_editor, saved, submit, words_of,
+}
+import ./testing/forms { lowpass, tone }
+import ./testing/readers { edit_links, field_in, pairs_on, revision_in }
+
 fn valid() -> Fields {
   Fields { ..Fields.blank(), name: " Hum ", poles: "0.9±0.3j", zeros: "-1" }
 }
@@ -59,4 +67,156 @@ test "the tolerance and the depth are written as the headroom is" {
     == as_headroom.contains("headroom")
   expect refusal_of(Fields { ..valid(), depth: typed }).contains("depth")
     == as_headroom.contains("headroom")
+}
+
+test "a refused design comes back as it was typed, and isn't saved" with scenarios {
+  with_server(() => {
+    reply = submit("/designs", Fields { ..lowpass, poles: "0.5+0.25j" })
+    expect reply.status() == 400 and reply.contains("has no conjugate")
+    expect reply.contains("0.5+0.25j</textarea>") and reply.contains(`value="Lowpass"`)
+    expect anonymous().get("/").contains("There are no designs yet.")
+  })
+}
+
+test "a tolerance or a depth that's out of range comes back as it was typed, and isn't saved"
+    with scenarios {
+  with_server(() => {
+    mistakes = ["0", "0.009", "100.001", "x"].map(tolerance => Fields {
+      ..tone,
+      tolerance,
+      depth: "30",
+    }) + ["0.999", "121"].map(depth => Fields { ..tone, tolerance: "2", depth })
+
+    path = saved(tone)
+    for fields in mistakes {
+      for reply in [submit("/designs", fields), submit(path, Fields { ..fields, revision: 0 })] {
+        expect reply.status() == 400 and reply.contains("has to be blank, or")
+        expect field_in(reply, "tolerance") == fields.tolerance
+        expect field_in(reply, "depth") == fields.depth
+      }
+    }
+
+    expect edit_links(anonymous().get("/")) == ["{path}/edit"]
+    expect revision_in(open_editor(path), path) == 0
+  })
+}
+
+test "a tolerance and a depth outlast a restart, and missing ones are 0.5 and 20" with scenarios {
+  with_server(() => {
+    strict = saved(Fields { ..tone, tolerance: "0.01", depth: "120" })
+    plain = anonymous().post("/designs", "name=Plain&poles=0.5&word_length=16&headroom=6", :form)
+    power_loss()
+    start([])
+    for (path, tolerance, depth) in [
+      (strict, "0.01", "120"),
+      (plain.header("location"), "0.5", "20"),
+    ] {
+      editor = open_editor(path)
+      expect field_in(editor, "tolerance") == tolerance and field_in(editor, "depth") == depth
+    }
+  })
+}
+
+test "a number is the nearest float, so a tie in decimals may get the odd word" with scenarios {
+  with_server(() => {
+    // In decimals, a2 is 0.3125, which is halfway between the words 2 and 3.
+    expect words_of(saved(Fields { ..tone, poles: "0.1±0.55j", word_length: "5" }))
+      == [[8, 0, 0, -2, 3]]
+  })
+}
+
+test "a post with a misspelled field is refused, and changes nothing" with scenarios {
+  with_server(() => {
+    (path, date) = dated_tone()
+    (list, sheet) = (anonymous().get("/").body, download(path).body)
+    added = anonymous().post("/designs", "{encoded(tone)}&zeroes=1", :form)
+    expect added.status() == 400 and added.contains("zeroes")
+    expect anonymous().get("/").body == list
+
+    several = anonymous().post("/designs", "x=1&revision=x&{"y&".repeat(30_000)}", :form)
+    expect several.status() == 400 and several.contains("<p>x, y: the form has no such field</p>")
+
+    typed = encoded(Fields { ..tone, poles: "0.25", revision: 0 })
+    edited = anonymous().post(path, "{typed}&tolerence=0.1", :form)
+    expect edited.status() == 400 and edited.contains("tolerence")
+    expect revision_in(open_editor(path), path) == 0
+    expect date_on(download(path)) == date and download(path).body == sheet
+  })
+}
+
+type Encoding = urlencoded | multipart | with_file
+
+// With a file, the field at `odd` is sent as one.
+fn post_pairs(path: Str, pairs: [(Text, Text)], encoding: Encoding, odd: Int = -1) -> Reply {
+  if encoding is :urlencoded {
+    typed = pairs.map(((name, value)) => "{name.percent_encode()}={value.percent_encode()}")
+    return anonymous().post(path, typed.join("&"), :form)
+  }
+
+  // `multipart.encode` would refuse some names that a caller can still send.
+  var body = ""
+  for at, (name, value) in pairs {
+    quoted = name.replace("\"", "%22").replace("\r", "%0D").replace("\n", "%0A")
+    file = if encoding is :with_file and at == odd { `; filename="a.txt"` } else { "" }
+    body.add("--b\r\ncontent-disposition: form-data; name=\"{quoted}\"{file}\r\n\r\n{value}\r\n")
+  }
+
+  anonymous()
+    .with_header("content-type", "multipart/form-data; boundary=b")
+    .call_with_bytes("POST", path, "{body}--b--\r\n")
+}
+
+// A name that multipart can't carry makes the body malformed, so a refusal can't quote it.
+fn can_carry(encoding: Encoding, name: Str) -> Bool {
+  if encoding is :urlencoded { return true }
+  _ = multipart.encode([:field(name, "")]) catch _ { return false }
+  true
+}
+
+test "a name that multipart can't carry is refused too" with scenarios {
+  with_server(() => {
+    pairs = pairs_on(open_editor(saved(tone)))
+    for name in ["\u{FFFD}", "a\u{0}", "a\\"] {
+      expect post_pairs("/designs", pairs + [(name, "1")], :multipart).status() == 400
+    }
+  })
+}
+
+type Slip = plural | cut | capitals | spaced | bracketed | other(Text)
+
+fn misspelled(name: Str, slip: Slip) -> Text {
+  match slip {
+    :plural => "{name}s"
+    :cut => "{name[1..]}"
+    :capitals => name.upper_ascii()
+    :spaced => "{name} "
+    :bracketed => "{name}[]"
+    :other(text) => "<b>{text}"
+  }
+}
+
+test "a post is saved just when the form has each of its fields, and is otherwise told which not" (
+  slip: Slip,
+  which: u8,
+  place: u8,
+  is_blank: Bool,
+  encoding: Encoding,
+) with scenarios {
+  with_server(() => {
+    path = saved(tone)
+    pairs = pairs_on(open_editor(path))
+    (list, sheet) = (anonymous().get("/").body, download(path))
+    name = misspelled(pairs[Int(which) % pairs.size].0, slip)
+    odd = Int(place) % (pairs.size + 1)
+    with_odd = pairs[..odd] + [(name, if is_blank { "" } else { "1" })] + pairs[odd..]
+    for action in ["/designs", path] {
+      reply = post_pairs(action, with_odd, encoding, odd)
+      expect reply.status() == 400 and not reply.body.contains("<b>")
+      if can_carry(encoding, name) { expect reply.contains(name) }
+    }
+
+    expect anonymous().get("/").body == list and pairs_on(open_editor(path)) == pairs
+    expect download(path).body == sheet.body and date_on(download(path)) == date_on(sheet)
+    for action in ["/designs", path] { expect post_pairs(action, pairs, encoding).status() == 303 }
+  })
 }

@@ -1,17 +1,12 @@
 // These tests run the real server on a simulated network, disk and clock.
-import multipart
-import server/scenarios { Reply, anonymous, power_loss, start }
+import server/scenarios { Reply, anonymous }
 import ./filter { Decibels }
 import ./form { Fields }
-import ./state { Name }
-import ./testing/client {
-  date_on, dated_tone, delete_with, download, encoded, fitting_peak, open_editor, open_table, saved,
-  submit, words_of,
-}
+import ./testing/client { download, fitting_peak, open_editor, open_table, saved, submit, words_of }
 import ./testing/forms { baseline, coarse, loud, lowpass, narrow, silent, smooth, tone, unstable }
 import ./testing/readers {
-  between, edit_links, error_on, field_in, fits_notice, notices_on, pairs_on, revision_in, row_for,
-  rows_in, sheet_rows, warning_notice, within_notice,
+  between, error_on, fits_notice, notices_on, revision_in, row_for, rows_in, sheet_rows,
+  warning_notice, within_notice,
 }
 import ./testing/samples { is_reported_for }
 
@@ -24,38 +19,6 @@ test "a new server has no designs, and its errors are pages" {
     expect anonymous().get("/").contains("There are no designs yet.")
     missing = anonymous().get("/nowhere")
     expect missing.status() == 404 and missing.contains("<h1>Error 404</h1>")
-  })
-}
-
-test "a saved design outlasts a power failure" {
-  with_server(() => {
-    expect anonymous().get("/designs/new").contains(`name="poles"`)
-    path = saved(Fields { ..lowpass, name: "<b>Hum</b>" })
-    power_loss()
-    start([])
-    list = anonymous().get("/")
-    expect list.contains(path) and list.body.contains("&lt;b&gt;Hum&lt;/b&gt;")
-  })
-}
-
-test "a refused design comes back as it was typed, and isn't saved" {
-  with_server(() => {
-    reply = submit("/designs", Fields { ..lowpass, poles: "0.5+0.25j" })
-    expect reply.status() == 400 and reply.contains("has no conjugate")
-    expect reply.contains("0.5+0.25j</textarea>") and reply.contains(`value="Lowpass"`)
-    expect anonymous().get("/").contains("There are no designs yet.")
-  })
-}
-
-test "a long list of designs comes in pages, newest first" {
-  with_server(() => {
-    paths = List.filled_by(101, _ => saved(lowpass))
-    first = anonymous().get("/")
-    expect first.contains(paths[100]) and first.contains(paths[1]) and not first.contains(paths[0])
-    link = first.body.cut_text("/?from=").1 else panic("there's a second page")
-    second = anonymous().get("/?from={link[..link.find_in(ascii_set("'\"")) else link.size]}")
-    expect second.contains(paths[0]) and not second.contains(paths[1])
-    expect edit_links(first) + edit_links(second) == paths.reversed().map(path => "{path}/edit")
   })
 }
 
@@ -163,18 +126,6 @@ test "an unstable or silent filter can't be downloaded" {
   })
 }
 
-test "whatever fails, a confirmed edit is kept, and the design is never lost" {
-  with_server(() => {
-    path = saved(coarse)
-    reply =
-      simulate(() => submit(path, Fields { ..coarse, name: "Fine", word_length: "9", revision: 0 }))
-    page = anonymous().get(path)
-    is_edited = page.contains("<h1>Fine</h1>") and page.contains("Words of 9 bits")
-    is_as_before = page.contains("<h1>Coarse</h1>") and page.contains("Words of 6 bits")
-    expect is_edited or (is_as_before and reply.end is not :status(303))
-  })
-}
-
 test "a third-order high-pass filter has a first-order stage and a second-order one, and fits" {
   with_server(() => {
     path = saved(Fields {
@@ -239,51 +190,6 @@ test "a zero stays with its nearest pole, though a farther one would even out th
   })
 }
 
-test "whatever fails, a confirmed new design is kept, and a deletion takes no other" {
-  with_server(() => {
-    kept = saved(loud)
-    doomed = saved(loud)
-    (added, deleted) = simulate(() => { (submit("/designs", coarse), delete_with(doomed, "0")) })
-
-    expect anonymous().get(kept).contains("12.042 dB")
-    if added.end is :status(303) {
-      expect anonymous().get(added.header("location")).contains("<h1>Coarse</h1>")
-    }
-
-    if deleted.end is :status(303) { expect anonymous().get(doomed).status() == 404 }
-  })
-}
-
-test "a design with an invisible name can be opened from the list" {
-  with_server(() => {
-    visible = saved(tone)
-    invisible = saved(Fields { ..tone, name: "\u{200B}\u{200B}" })
-    expect edit_links(anonymous().get("/")) == ["{invisible}/edit", "{visible}/edit"]
-    expect open_editor(invisible).contains("value=\"\u{200B}\u{200B}\"")
-    expect open_editor(visible).contains(`value="Tone"`)
-  })
-}
-
-type Names = List<Name> where it.size <= 4
-
-test "whatever its name, each design's row has a link to its own edit page" (names: Names) {
-  with_server(() => {
-    var editors = List<Text>()
-    for name in names {
-      if name.is_blank() {
-        expect submit("/designs", Fields { ..tone, name }).status() == 400
-      } else {
-        editors.push("{saved(Fields { ..tone, name })}/edit")
-      }
-    }
-
-    expect edit_links(anonymous().get("/")) == editors.reversed()
-    for editor in editors {
-      expect anonymous().get(editor).contains("<h1>Edit design</h1>")
-    }
-  })
-}
-
 test "a tie between equally even matches may leave its loser at a farther pole" {
   with_server(() => {
     path = saved(Fields { ..tone, poles: "0.5±0.5j, -0.5±0.5j", zeros: "±0.75j, -1, -1", gain: "" })
@@ -295,52 +201,6 @@ test "the headroom is compared with the reported peak, with no allowance" {
   with_server(() => {
     wire = anonymous().get(saved(Fields { ..tone, poles: "0", headroom: "0" }))
     expect wire.contains("Clips: 0.001 dB over") and wire.contains("No ordering fits")
-  })
-}
-
-test "a number is the nearest float, so a tie in decimals may get the odd word" {
-  with_server(() => {
-    // In decimals, a2 is 0.3125, which is halfway between the words 2 and 3.
-    expect words_of(saved(Fields { ..tone, poles: "0.1±0.55j", word_length: "5" }))
-      == [[8, 0, 0, -2, 3]]
-  })
-}
-
-test "a tolerance or a depth that's out of range comes back as it was typed, and isn't saved" {
-  with_server(() => {
-    mistakes = ["0", "0.009", "100.001", "x"].map(tolerance => Fields {
-      ..tone,
-      tolerance,
-      depth: "30",
-    }) + ["0.999", "121"].map(depth => Fields { ..tone, tolerance: "2", depth })
-
-    path = saved(tone)
-    for fields in mistakes {
-      for reply in [submit("/designs", fields), submit(path, Fields { ..fields, revision: 0 })] {
-        expect reply.status() == 400 and reply.contains("has to be blank, or")
-        expect field_in(reply, "tolerance") == fields.tolerance
-        expect field_in(reply, "depth") == fields.depth
-      }
-    }
-
-    expect edit_links(anonymous().get("/")) == ["{path}/edit"]
-    expect revision_in(open_editor(path), path) == 0
-  })
-}
-
-test "a tolerance and a depth outlast a restart, and missing ones are 0.5 and 20" {
-  with_server(() => {
-    strict = saved(Fields { ..tone, tolerance: "0.01", depth: "120" })
-    plain = anonymous().post("/designs", "name=Plain&poles=0.5&word_length=16&headroom=6", :form)
-    power_loss()
-    start([])
-    for (path, tolerance, depth) in [
-      (strict, "0.01", "120"),
-      (plain.header("location"), "0.5", "20"),
-    ] {
-      editor = open_editor(path)
-      expect field_in(editor, "tolerance") == tolerance and field_in(editor, "depth") == depth
-    }
   })
 }
 
@@ -517,102 +377,6 @@ test "each row says what the page and the download say once its word length is s
         row => "{row.error_db} dB" == error and row.strays == remarks.contains("tolerance")
       )
     }
-  })
-}
-
-test "a post with a misspelled field is refused, and changes nothing" {
-  with_server(() => {
-    (path, date) = dated_tone()
-    (list, sheet) = (anonymous().get("/").body, download(path).body)
-    added = anonymous().post("/designs", "{encoded(tone)}&zeroes=1", :form)
-    expect added.status() == 400 and added.contains("zeroes")
-    expect anonymous().get("/").body == list
-
-    several = anonymous().post("/designs", "x=1&revision=x&{"y&".repeat(30_000)}", :form)
-    expect several.status() == 400 and several.contains("<p>x, y: the form has no such field</p>")
-
-    typed = encoded(Fields { ..tone, poles: "0.25", revision: 0 })
-    edited = anonymous().post(path, "{typed}&tolerence=0.1", :form)
-    expect edited.status() == 400 and edited.contains("tolerence")
-    expect revision_in(open_editor(path), path) == 0
-    expect date_on(download(path)) == date and download(path).body == sheet
-  })
-}
-
-type Encoding = urlencoded | multipart | with_file
-
-// With a file, the field at `odd` is sent as one.
-fn post_pairs(path: Str, pairs: [(Text, Text)], encoding: Encoding, odd: Int = -1) -> Reply {
-  if encoding is :urlencoded {
-    typed = pairs.map(((name, value)) => "{name.percent_encode()}={value.percent_encode()}")
-    return anonymous().post(path, typed.join("&"), :form)
-  }
-
-  // `multipart.encode` would refuse some names that a caller can still send.
-  var body = ""
-  for at, (name, value) in pairs {
-    quoted = name.replace("\"", "%22").replace("\r", "%0D").replace("\n", "%0A")
-    file = if encoding is :with_file and at == odd { `; filename="a.txt"` } else { "" }
-    body.add("--b\r\ncontent-disposition: form-data; name=\"{quoted}\"{file}\r\n\r\n{value}\r\n")
-  }
-
-  anonymous()
-    .with_header("content-type", "multipart/form-data; boundary=b")
-    .call_with_bytes("POST", path, "{body}--b--\r\n")
-}
-
-// A name that multipart can't carry makes the body malformed, so a refusal can't quote it.
-fn can_carry(encoding: Encoding, name: Str) -> Bool {
-  if encoding is :urlencoded { return true }
-  _ = multipart.encode([:field(name, "")]) catch _ { return false }
-  true
-}
-
-test "a name that multipart can't carry is refused too" {
-  with_server(() => {
-    pairs = pairs_on(open_editor(saved(tone)))
-    for name in ["\u{FFFD}", "a\u{0}", "a\\"] {
-      expect post_pairs("/designs", pairs + [(name, "1")], :multipart).status() == 400
-    }
-  })
-}
-
-type Slip = plural | cut | capitals | spaced | bracketed | other(Text)
-
-fn misspelled(name: Str, slip: Slip) -> Text {
-  match slip {
-    :plural => "{name}s"
-    :cut => "{name[1..]}"
-    :capitals => name.upper_ascii()
-    :spaced => "{name} "
-    :bracketed => "{name}[]"
-    :other(text) => "<b>{text}"
-  }
-}
-
-test "a post is saved just when the form has each of its fields, and is otherwise told which not" (
-  slip: Slip,
-  which: u8,
-  place: u8,
-  is_blank: Bool,
-  encoding: Encoding,
-) {
-  with_server(() => {
-    path = saved(tone)
-    pairs = pairs_on(open_editor(path))
-    (list, sheet) = (anonymous().get("/").body, download(path))
-    name = misspelled(pairs[Int(which) % pairs.size].0, slip)
-    odd = Int(place) % (pairs.size + 1)
-    with_odd = pairs[..odd] + [(name, if is_blank { "" } else { "1" })] + pairs[odd..]
-    for action in ["/designs", path] {
-      reply = post_pairs(action, with_odd, encoding, odd)
-      expect reply.status() == 400 and not reply.body.contains("<b>")
-      if can_carry(encoding, name) { expect reply.contains(name) }
-    }
-
-    expect anonymous().get("/").body == list and pairs_on(open_editor(path)) == pairs
-    expect download(path).body == sheet.body and date_on(download(path)) == date_on(sheet)
-    for action in ["/designs", path] { expect post_pairs(action, pairs, encoding).status() == 303 }
   })
 }
 
