@@ -1,6 +1,11 @@
 import math { pi }
+import server/scenarios { anonymous }
 import ./filter { Headroom }
 import ./fixed { WordLength }
+import ./form { Fields }
+import ./main { with_server }
+import ./testing/client { saved }
+import ./testing/forms { loud, tone }
 import ./testing/samples { cascade_of, filter_of }
 
 fn Cascade.chosen(self) -> Choice { @choice else panic("the stages work") }
@@ -183,4 +188,22 @@ test "no tone is louder at a node than its reported peak, at any word length" (
       expect 20.0 * gain.log10() <= F64(choice.node_peaks[node]) / 1000.0
     }
   }
+}
+
+test "a design that can't fit gets its lowest peak, and no claim of success" with scenarios {
+  with_server(() => {
+    page = anonymous().get(saved(loud))
+    expect page.contains("No ordering fits")
+      and page.contains("lowest achievable peak is 12.042 dB")
+    expect page.contains("Clips: 6.042 dB over") and not page.contains("within the headroom")
+    fitting = anonymous().get(saved(Fields { ..loud, headroom: "12.042" }))
+    expect fitting.contains("within the headroom") and not fitting.contains("Clips")
+  })
+}
+
+test "the headroom is compared with the reported peak, with no allowance" with scenarios {
+  with_server(() => {
+    wire = anonymous().get(saved(Fields { ..tone, poles: "0", headroom: "0" }))
+    expect wire.contains("Clips: 0.001 dB over") and wire.contains("No ordering fits")
+  })
 }

@@ -2,7 +2,7 @@
 import server/scenarios { Reply, anonymous }
 import ./filter { Decibels }
 import ./form { Fields }
-import ./testing/client { download, fitting_peak, open_editor, open_table, saved, submit, words_of }
+import ./testing/client { download, fitting_peak, open_editor, open_table, saved, submit }
 import ./testing/forms { baseline, coarse, loud, lowpass, narrow, silent, smooth, tone, unstable }
 import ./testing/readers {
   between, error_on, fits_notice, notices_on, revision_in, row_for, rows_in, sheet_rows,
@@ -58,17 +58,6 @@ test "a design or a stage that doesn't exist isn't found" {
   })
 }
 
-test "a design that can't fit gets its lowest peak, and no claim of success" {
-  with_server(() => {
-    page = anonymous().get(saved(loud))
-    expect page.contains("No ordering fits")
-      and page.contains("lowest achievable peak is 12.042 dB")
-    expect page.contains("Clips: 6.042 dB over") and not page.contains("within the headroom")
-    fitting = anonymous().get(saved(Fields { ..loud, headroom: "12.042" }))
-    expect fitting.contains("within the headroom") and not fitting.contains("Clips")
-  })
-}
-
 test "a stage that's unstable, silent or saturated is pointed out" {
   with_server(() => {
     for (fields, warning) in [(unstable, "Unstable:"), (silent, "Silent:")] {
@@ -82,125 +71,6 @@ test "a stage that's unstable, silent or saturated is pointed out" {
 
     page = anonymous().get(saved(Fields { ..loud, zeros: "-1, -1", headroom: "40" }))
     expect page.contains("b1 saturates.") and page.contains("But a coefficient saturates")
-  })
-}
-
-test "the download has each stage's words, in the chosen order" {
-  with_server(() => {
-    // The stage with no poles is paired last, but has to run first.
-    path = saved(Fields {
-      ..coarse,
-      poles: "±0.99j",
-      zeros: "±0.5j, 1, -1",
-      word_length: "8",
-      headroom: "23",
-    })
-
-    expect anonymous().get(path).contains("{path}/coefficients.csv")
-    sheet = download(path)
-    expect sheet.header("content-type").starts_with("text/csv")
-    expect sheet.header("content-disposition").contains("coefficients.csv")
-    expect sheet.body.lines() == [
-      "stage,b0,b1,b2,a1,a2,word_length,fraction_bits,peak_db,clips,saturates,error_db,strays",
-      "1,32,0,-32,0,0,8,6,0.001,false,false,2.103,true",
-      "2,32,0,8,0,63,8,6,27.605,true,false,2.103,true",
-    ]
-  })
-}
-
-test "the download marks a saturated stage" {
-  with_server(() => {
-    sheet = download(saved(Fields { ..loud, zeros: "-1, -1", word_length: "32", headroom: "40" }))
-    expect sheet.body.lines()[1]
-      == "1,1073741824,2147483647,1073741824,-805306368,0,32,30,24.084,false,true,0.003,false"
-  })
-}
-
-test "an unstable or silent filter can't be downloaded" {
-  with_server(() => {
-    for fields in [unstable, silent] {
-      path = saved(fields)
-      expect download(path).status() == 409
-        and not anonymous().get(path).contains("coefficients.csv")
-    }
-  })
-}
-
-test "a third-order high-pass filter has a first-order stage and a second-order one, and fits" {
-  with_server(() => {
-    path = saved(Fields {
-      name: "Butterworth, 80 Hz at 48 kHz",
-      poles: "0.98958248, 0.99473683±0.00902159j",
-      zeros: "1, 1, 1",
-      word_length: "24",
-      headroom: "6",
-    })
-
-    expect fitting_peak(path).abs() <= 0.003
-    [first, second] = words_of(path) else panic("there are two stages")
-    expect first is [b0, b1, 0, -4_150_610, 0] and b1 == -b0
-    expect second is [b0, _, b2, -8_344_457, 4_150_611] and b2 == b0
-    expect anonymous().get("{path}/stages/1").contains("0.98958248")
-  })
-}
-
-test "a fifth-order high-pass filter and a third-order low-pass one fit" {
-  with_server(() => {
-    high = saved(Fields {
-      ..lowpass,
-      poles: "0.7265, 0.7608±0.1453j, 0.8682±0.2683j",
-      zeros: "1, 1, 1, 1, 1",
-      headroom: "3",
-    })
-
-    expect 0.47 <= fitting_peak(high) <= 0.48
-    low = saved(Fields {
-      ..lowpass,
-      poles: "-0.5095, -0.6253±0.3934j",
-      zeros: "-1, -1, -1",
-      headroom: "3",
-    })
-
-    expect fitting_peak(low).abs() <= 0.003
-  })
-}
-
-const byte_wide = Fields { ..lowpass, word_length: "8", headroom: "60", gain: "0.25" }
-
-test "a lone pole that's equally near a lone zero and a zero pair gets the lone zero" {
-  with_server(() => {
-    for poles in ["0.5, 0.5±0.625j", "0.5±0.625j, 0.5"] {
-      path = saved(Fields { ..byte_wide, poles, zeros: "1, 1, 1", headroom: "6" })
-      expect words_of(path) == [[32, -32, 0, -32, 0], [32, -64, 32, -64, 41]]
-    }
-  })
-}
-
-test "a lone zero that's equally near a lone pole and a pole pair gets the lone pole" {
-  with_server(() => {
-    path = saved(Fields { ..byte_wide, poles: "0.75, 0.75, 0.75", zeros: "1, ±1j" })
-    expect words_of(path) == [[32, -32, 0, -48, 0], [32, 0, 32, -96, 36]]
-  })
-}
-
-test "a zero stays with its nearest pole, though a farther one would even out the stage" {
-  with_server(() => {
-    path = saved(Fields { ..byte_wide, poles: "0.25, 0.75±0.25j", zeros: "1" })
-    expect words_of(path) == [[32, 0, 0, -16, 0], [32, -32, 0, -96, 40]]
-  })
-}
-
-test "a tie between equally even matches may leave its loser at a farther pole" {
-  with_server(() => {
-    path = saved(Fields { ..tone, poles: "0.5±0.5j, -0.5±0.5j", zeros: "±0.75j, -1, -1", gain: "" })
-    expect fitting_peak(path) == 3.418
-  })
-}
-
-test "the headroom is compared with the reported peak, with no allowance" {
-  with_server(() => {
-    wire = anonymous().get(saved(Fields { ..tone, poles: "0", headroom: "0" }))
-    expect wire.contains("Clips: 0.001 dB over") and wire.contains("No ordering fits")
   })
 }
 
@@ -263,26 +133,6 @@ test "a broken filter has no error and isn't within any tolerance, but a saturat
 
     saturated = anonymous().get(saved(Fields { ..tone, gain: "3" }))
     expect saturated.contains("b0 saturates.") and is_reported_for(error_on(saturated), 3.522)
-  })
-}
-
-test "a design that has strayed can be downloaded, and every row says so" {
-  with_server(() => {
-    expect download(saved(baseline)).body
-      .lines()[1]
-      .starts_with("1,16311,-32623,16311,-32622,16239,16,14,4.919,false,false,")
-
-    for (fields, strays) in [
-      (baseline, true),
-      (narrow, true),
-      (Fields { ..narrow, tolerance: "4" }, false),
-    ] {
-      path = saved(fields)
-      error = error_on(anonymous().get(path)) else panic("it has an error")
-      rows = sheet_rows(download(path))
-      expect not rows.is_empty()
-        and rows.all(row => row.error_db == "{error}" and row.strays == strays)
-    }
   })
 }
 

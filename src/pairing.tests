@@ -1,3 +1,9 @@
+import server/scenarios { anonymous }
+import ./form { Fields }
+import ./main { with_server }
+import ./testing/client { fitting_peak, saved, words_of }
+import ./testing/forms { lowpass, tone }
+
 // Returns each section as "poles / zeros", in alphabetical order.
 fn paired(poles: Str, zeros: Str) -> List<Text> {
   found = sections(roots.parse(poles), roots.parse(zeros))
@@ -98,4 +104,79 @@ test "no poles and zeros would both be better matched with each other" (
       expect best_held <= rank(one.poles, other.zeros)
     }
   }
+}
+
+test "a third-order high-pass filter has a first-order stage and a second-order one, and fits"
+    with scenarios {
+  with_server(() => {
+    path = saved(Fields {
+      name: "Butterworth, 80 Hz at 48 kHz",
+      poles: "0.98958248, 0.99473683±0.00902159j",
+      zeros: "1, 1, 1",
+      word_length: "24",
+      headroom: "6",
+    })
+
+    expect fitting_peak(path).abs() <= 0.003
+    [first, second] = words_of(path) else panic("there are two stages")
+    expect first is [b0, b1, 0, -4_150_610, 0] and b1 == -b0
+    expect second is [b0, _, b2, -8_344_457, 4_150_611] and b2 == b0
+    expect anonymous().get("{path}/stages/1").contains("0.98958248")
+  })
+}
+
+test "a fifth-order high-pass filter and a third-order low-pass one fit" with scenarios {
+  with_server(() => {
+    high = saved(Fields {
+      ..lowpass,
+      poles: "0.7265, 0.7608±0.1453j, 0.8682±0.2683j",
+      zeros: "1, 1, 1, 1, 1",
+      headroom: "3",
+    })
+
+    expect 0.47 <= fitting_peak(high) <= 0.48
+    low = saved(Fields {
+      ..lowpass,
+      poles: "-0.5095, -0.6253±0.3934j",
+      zeros: "-1, -1, -1",
+      headroom: "3",
+    })
+
+    expect fitting_peak(low).abs() <= 0.003
+  })
+}
+
+const byte_wide = Fields { ..lowpass, word_length: "8", headroom: "60", gain: "0.25" }
+
+test "a lone pole that's equally near a lone zero and a zero pair gets the lone zero"
+    with scenarios {
+  with_server(() => {
+    for poles in ["0.5, 0.5±0.625j", "0.5±0.625j, 0.5"] {
+      path = saved(Fields { ..byte_wide, poles, zeros: "1, 1, 1", headroom: "6" })
+      expect words_of(path) == [[32, -32, 0, -32, 0], [32, -64, 32, -64, 41]]
+    }
+  })
+}
+
+test "a lone zero that's equally near a lone pole and a pole pair gets the lone pole"
+    with scenarios {
+  with_server(() => {
+    path = saved(Fields { ..byte_wide, poles: "0.75, 0.75, 0.75", zeros: "1, ±1j" })
+    expect words_of(path) == [[32, -32, 0, -48, 0], [32, 0, 32, -96, 36]]
+  })
+}
+
+test "a zero stays with its nearest pole, though a farther one would even out the stage"
+    with scenarios {
+  with_server(() => {
+    path = saved(Fields { ..byte_wide, poles: "0.25, 0.75±0.25j", zeros: "1" })
+    expect words_of(path) == [[32, 0, 0, -16, 0], [32, -32, 0, -96, 40]]
+  })
+}
+
+test "a tie between equally even matches may leave its loser at a farther pole" with scenarios {
+  with_server(() => {
+    path = saved(Fields { ..tone, poles: "0.5±0.5j, -0.5±0.5j", zeros: "±0.75j, -1, -1", gain: "" })
+    expect fitting_peak(path) == 3.418
+  })
 }
