@@ -1,9 +1,17 @@
 import math { pi }
 import random
+import server/scenarios { Reply, anonymous }
 import ./biquad { Biquad }
 import ./filter { Filter }
 import ./fixed { WordLength }
+import ./form { Fields }
+import ./main { with_server }
 import ./roots { Root }
+import ./testing/client { fitting_peak, saved, submit }
+import ./testing/forms { baseline, filter_in, narrow, silent, smooth, tone, unstable }
+import ./testing/readers {
+  between, error_on, fits_notice, notices_on, warning_notice, within_notice,
+}
 import ./testing/samples { cascade_of, is_reported_for }
 
 fn measured(built: Cascade, depth: Depth = 20) -> Deviation {
@@ -11,16 +19,15 @@ fn measured(built: Cascade, depth: Depth = 20) -> Deviation {
 }
 
 test "a high-pass filter's error is found far down the frequency axis" {
-  baseline = cascade_of("0.99555712±0.00442323j", "1, 1", 0.99556697, 16)
-  deep = measured(baseline)
+  built = cascade.build(filter_in(baseline))
+  deep = measured(built)
   expect is_reported_for(deep.error, 20.730) and deep.frequency.is_near(0.00032, 0.000005)
-  shallow = measured(baseline, 3)
+  shallow = measured(built, 3)
   expect is_reported_for(shallow.error, 7.513) and shallow.frequency.is_near(0.0010, 0.00005)
 }
 
 fn narrow_lowpass(word_length: WordLength) -> Cascade {
-  poles = "0.99493055±0.01203293j, 0.98796664±0.00494932j"
-  cascade_of(poles, "-1, -1, -1, -1", 1.804e-9, word_length)
+  cascade.build(Filter { ..filter_in(narrow), word_length })
 }
 
 test "each stage has the error that rounding it alone would cause" {
@@ -53,14 +60,15 @@ test "a filter that saturates has an error as usual, and an exact one has next t
 }
 
 test "a stage that's unstable or silent has no error, nor has its filter, but a sound stage has" {
-  silent = narrow_lowpass(12)
-  expect of_filter(silent, floor_of(silent, 20)) is none and of_stage(silent, 0, -20.0) is none
+  silenced = narrow_lowpass(12)
+  expect of_filter(silenced, floor_of(silenced, 20)) is none
+    and of_stage(silenced, 0, -20.0) is none
 
   // The sound stage's b0 rounds from 0.1 to 6/64, and nothing else in it moves.
-  unstable = cascade_of("±0.9999999999999999j, 0.5", "", 0.01, 8)
-  floor_db = floor_of(unstable, 20)
-  expect of_filter(unstable, floor_db) is none
-  errors = [0, 1].map(position => of_stage(unstable, position, floor_db))
+  half_stable = cascade_of("±0.9999999999999999j, 0.5", "", 0.01, 8)
+  floor_db = floor_of(half_stable, 20)
+  expect of_filter(half_stable, floor_db) is none
+  errors = [0, 1].map(position => of_stage(half_stable, position, floor_db))
   expect errors.has(none) and errors.any(error => is_reported_for(error, 0.560))
 }
 
@@ -178,4 +186,69 @@ test "every error is just above what a plain search of a broad filter finds" {
 
   expect plain_error(built, everything, plain_floor, whole.frequency)
     >= F64(whole.error.units) / 1000.0 - 0.01
+}
+
+fn is_worst_near(page: Reply, frequency: F64, within: F64) -> Bool {
+  shown = between(page.body, "worst at the frequency ", ".\n") else return false
+  shown.to_float() is some(it) and it.is_near(frequency, within)
+}
+
+test "a design that fits but has strayed gets a warning, above the headroom's notice"
+    with scenarios {
+  with_server(() => {
+    path = saved(baseline)
+    page = anonymous().get(path)
+    expect notices_on(page) == [warning_notice, fits_notice] and fitting_peak(path) == 4.919
+    expect is_reported_for(error_on(page), 20.730) and is_worst_near(page, 0.00032, 0.000005)
+
+    expect submit(path, Fields { ..baseline, depth: "3", revision: 0 }).status() == 303
+    shallow = anonymous().get(path)
+    expect is_reported_for(error_on(shallow), 7.513) and is_worst_near(shallow, 0.0010, 0.00005)
+  })
+}
+
+test "the depth decides whether a design is within tolerance, and an equal error is"
+    with scenarios {
+  with_server(() => {
+    for (depth, notice) in [("", warning_notice), ("40", warning_notice), ("3", within_notice)] {
+      expect notices_on(anonymous().get(saved(Fields { ..smooth, depth }))) == [notice, fits_notice]
+    }
+
+    error = error_on(anonymous().get(saved(smooth))) else panic("it has an error")
+    for (tolerance, notice) in [(error, within_notice), (error - 0.001, warning_notice)] {
+      page = anonymous().get(saved(Fields { ..smooth, tolerance: "{tolerance}" }))
+      expect notices_on(page) == [notice, fits_notice]
+    }
+  })
+}
+
+test "each stage's row and page show the error that it causes alone" with scenarios {
+  with_server(() => {
+    path = saved(narrow)
+    page = anonymous().get(path)
+    expect is_reported_for(error_on(page), 3.521) and is_worst_near(page, 0.0, 0.0)
+    expect anonymous().get("{path}/stages/1").contains("<td>16221</td>")
+    cuts: List<Decibels> = [0.961, 3.491]
+    for position, cut in cuts {
+      stage = anonymous().get("{path}/stages/{position + 1}")
+      shown = between(stage.body, "alone were rounded: ", " dB") else panic("it has an error")
+      expect is_reported_for(Decibels.read(shown), cut)
+      expect between(page.body, ">Stage {position + 1}<", "</tr>") is some(row)
+        and row.contains("<td>{shown} dB</td>")
+    }
+  })
+}
+
+test "a broken filter has no error and isn't within any tolerance, but a saturated one has"
+    with scenarios {
+  with_server(() => {
+    for fields in [unstable, silent, Fields { ..narrow, word_length: "12" }] {
+      page = anonymous().get(saved(Fields { ..fields, tolerance: "100" }))
+      expect notices_on(page) == [warning_notice, "bad: The rounded filter doesn't work."]
+      expect error_on(page) is none
+    }
+
+    saturated = anonymous().get(saved(Fields { ..tone, gain: "3" }))
+    expect saturated.contains("b0 saturates.") and is_reported_for(error_on(saturated), 3.522)
+  })
 }

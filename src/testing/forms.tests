@@ -1,5 +1,8 @@
 // The designs that tests share, as they're typed in the form.
+import ../filter { Filter }
 import ../form { Fields }
+
+pub fn filter_in(fields: Fields) -> Filter { fields.design().filter }
 
 // A fourth-order low-pass filter.
 pub const lowpass = Fields {
