@@ -2,8 +2,8 @@ import server/scenarios { anonymous }
 import ./filter { Headroom }
 import ./form { Fields }
 import ./main { with_server }
-import ./testing/client { download, saved }
-import ./testing/forms { baseline, coarse, loud, narrow, silent, unstable }
+import ./testing/client { download, lines_of, saved }
+import ./testing/forms { baseline, coarse, loud, narrow, silent, tone, unstable }
 import ./testing/readers { error_on, sheet_rows }
 import ./testing/samples { filter_of }
 
@@ -50,6 +50,21 @@ test "the download has each stage's words, in the chosen order" with scenarios {
       "1,32,0,-32,0,0,8,6,0.001,false,false,2.103,true",
       "2,32,0,8,0,63,8,6,27.605,true,false,2.103,true",
     ]
+  })
+}
+
+test "the stage that takes a negative gain's sign may run second" with scenarios {
+  with_server(() => {
+    expect lines_of(saved(Fields {
+      ..tone,
+      poles: "0.5±0.5j, -0.25",
+      gain: "-0.25",
+      word_length: "8",
+    }))
+      == [
+        "1,32,0,0,16,0,8,6,-3.521,false,false,0.003,false",
+        "2,-32,0,0,-64,32,8,6,-4.577,false,false,0.003,false",
+      ]
   })
 }
 

@@ -1,7 +1,7 @@
 import server/scenarios { Reply, anonymous, power_loss, start }
 import ./main { with_server }
 import ./testing/client {
-  date_on, dated_tone, download, encoded, open_editor, saved, submit, words_of,
+  date_on, dated_tone, download, encoded, lines_of, open_editor, saved, submit, words_of,
 }
 import ./testing/forms { lowpass, tone }
 import ./testing/readers { edit_links, field_in, pairs_on, revision_in }
@@ -122,6 +122,34 @@ test "a number is the nearest float, so a tie in decimals may get the odd word" 
     // In decimals, a2 is 0.3125, which is halfway between the words 2 and 3.
     expect words_of(saved(Fields { ..tone, poles: "0.1±0.55j", word_length: "5" }))
       == [[8, 0, 0, -2, 3]]
+  })
+}
+
+test "a comma always separates roots" with scenarios {
+  with_server(() => {
+    expect lines_of(saved(Fields { ..tone, zeros: "0,5", gain: "0.25" }))
+      == ["1,4096,-20480,0,-8192,0,16,14,6.022,false,false,0.003,false"]
+  })
+}
+
+test "a name may have 100 characters but not 101, and the poles can't be sent twice"
+    with scenarios {
+  with_server(() => {
+    path = saved(Fields { ..tone, name: "é".repeat(100) })
+    expect submit("/designs", Fields { ..tone, name: "é".repeat(101) }).status() == 400
+    expect anonymous().post("/designs", "{encoded(tone)}&poles=0.5", :form).status() == 400
+    expect edit_links(anonymous().get("/")) == ["{path}/edit"]
+  })
+}
+
+test "only a post's body is the form, so a name in its address is ignored" with scenarios {
+  with_server(() => {
+    for address in ["/designs?zeros=1", "/designs?zeroes=1"] {
+      reply = submit(address, tone)
+      expect reply.status() == 303
+      expect lines_of(reply.header("location"))
+        == ["1,16384,0,0,-8192,0,16,14,6.022,false,false,0.003,false"]
+    }
   })
 }
 

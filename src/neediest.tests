@@ -6,8 +6,8 @@ import ./form { Fields }
 import ./main { with_server }
 import ./report { overview, stage_page }
 import ./roots
-import ./testing/client { saved }
-import ./testing/forms { loud, lowpass }
+import ./testing/client { download, saved }
+import ./testing/forms { loud, lowpass, tone }
 import ./testing/readers { numbers_in, rows_in, table_rows }
 
 // Saves a design, and returns the text of each of its overview's rows that has the mark.
@@ -80,6 +80,15 @@ test "an unstable stage needs more bits before one that has more margin at risk"
     expect marked_rows(Fields { ..lowpass, poles, zeros: "1, 1, 1, 1, 1" }) is [row]
       and row.contains("| 0.99492290 + 0.00367446j")
       and row.contains("Unstable:")
+  })
+}
+
+test "poles that are on the unit circle only in decimals are saved, and marked as unstable"
+    with scenarios {
+  with_server(() => {
+    on_circle = Fields { ..tone, poles: "0.5376±0.8432j" }
+    expect marked_rows(on_circle) is [row] and row.contains("Unstable:")
+    expect download(saved(on_circle)).status() == 409
   })
 }
 

@@ -5,7 +5,7 @@ import ./fixed { WordLength }
 import ./form { Fields }
 import ./main { with_server }
 import ./roots { Part, Root }
-import ./testing/client { download, fitting_peak, saved }
+import ./testing/client { download, fitting_peak, lines_of, open_table, saved }
 import ./testing/forms { baseline, coarse, loud, lowpass, narrow, silent, tone, unstable }
 import ./testing/readers { sheet_rows, table_rows }
 import ./testing/samples { filter_of }
@@ -212,6 +212,16 @@ test "the pages compare a stage's ideal and rounded poles" with scenarios {
     expect stage.body.contains("<td>0.7142128534</td><td>0.7071067812</td>")  // the radii
     expect stage.body.contains("<td>0</td><td>0.7071</td>")                   // their slopes
     expect stage.body.contains("<th>a2</th><td>0.5101000000</td><td>0.5000000000</td>")
+  })
+}
+
+test "a design with no poles has all of its pages, but no close-up" with scenarios {
+  with_server(() => {
+    path = saved(Fields { ..tone, poles: "", zeros: "-1, -1", gain: "", word_length: "8" })
+    expect lines_of(path) is [line] and line.starts_with("1,16,32,16,0,0,8,6,0.001,")
+    stage = anonymous().get("{path}/stages/1")
+    expect stage.body.contains("<h2>Poles</h2>\n<p>None</p>") and not stage.contains("Close up")
+    expect open_table(path).contains("passes is 4 bits.</b> Every longer one passes too.")
   })
 }
 

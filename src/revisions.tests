@@ -4,10 +4,10 @@ import server/scenarios { Reply, anonymous, power_loss, start }
 import ./form { Fields }
 import ./main { with_server }
 import ./testing/client {
-  a1_of, delete_with, download, expect_shown, open_editor, save_from, saved, submit,
+  a1_of, delete_with, download, expect_shown, open_editor, save_from, saved, submit, words_of,
 }
 import ./testing/forms { TonePole, Version, coarse, lowpass, tone }
-import ./testing/readers { between, revision_in }
+import ./testing/readers { between, field_in, revision_in }
 
 with scenarios
 
@@ -42,6 +42,18 @@ fn expect_gone(path: Str) {
   ] {
     expect anonymous().get(page).status() == 404
   }
+}
+
+test "an edit replaces the whole design, so a field that's left out is blank" {
+  with_server(() => {
+    path = saved(Fields { ..tone, zeros: "-1", gain: "0.25", tolerance: "0.1", depth: "40" })
+    expect words_of(path) == [[4096, 4096, 0, -8192, 0]]
+    typed = "name=Tone&poles=0.5&word_length=16&headroom=20&revision=0"
+    expect anonymous().post(path, typed, :form).status() == 303
+    expect words_of(path) == [[8192, 0, 0, -8192, 0]]
+    editor = open_editor(path)
+    expect ["gain", "tolerance", "depth"].map(name => field_in(editor, name)) == ["", "0.5", "20"]
+  })
 }
 
 test "an edit from an older copy is refused, and can then be sent again" {
@@ -156,6 +168,24 @@ test "a script's delete needs the current revision" {
     expect revision_in(open_editor(path), path) == 1
     expect delete_with(path, "1").status() == 303
     expect delete_with(path, "1").status() == 404 and delete_with(path, "x").status() == 400
+  })
+}
+
+test "a delete ignores an unknown field, and a later edit gets 404 unless it can't be read" {
+  with_server(() => {
+    path = saved(tone)
+    expect anonymous().post("{path}/delete", "revision=0&force=1", :form).status() == 303
+    typed = "name=Tone&poles=0.5&word_length=16&headroom=20&gain=1"
+    for (revision, status) in [
+      ("0", 404),
+      ("9223372036854775807", 404),
+      ("9223372036854775808", 400),
+    ] {
+      expect anonymous().post(path, "{typed}&revision={revision}", :form).status() == status
+    }
+
+    misspelled = anonymous().post(path, "{typed}&revision=0&zeroes=1", :form)
+    expect misspelled.status() == 400 and misspelled.contains("zeroes")
   })
 }
 

@@ -44,6 +44,9 @@ pub fn open_table(path: Str) -> Reply { anonymous().get("{path}/word-lengths") }
 
 pub fn download(path: Str) -> Reply { anonymous().get("{path}/coefficients.csv") }
 
+// Returns the download's rows, as they're written.
+pub fn lines_of(path: Str) -> List<Text> { sheet_rows(download(path)).map(row => row.line) }
+
 // Returns b0, b1, b2, a1 and a2 of each stage in the download.
 pub fn words_of(path: Str) -> List<List<Int>> { sheet_rows(download(path)).map(row => row.words) }
 
@@ -72,7 +75,7 @@ pub fn dated_tone() -> (Text, Moment) {
 
 // Expects the download, the overview and the stage's page all to show this version.
 pub fn expect_shown(path: Str, version: Version) {
-  expect download(path).body.lines()[1..] == [version.row]
+  expect lines_of(path) == [version.row]
   row = SheetRow.read(version.row)
   overview = anonymous().get(path)
   expect overview.contains("peak is {row.peak_db} dB")
