@@ -1,29 +1,24 @@
 #!/usr/bin/env python3
 """Runs README.md's fetch against the built server, as a firmware build would."""
-import http.client, os, resource, shutil, signal, socket, subprocess, sys, time
+import os, resource, shutil, signal, socket, subprocess, sys, time
 from pathlib import Path
+
+from harness import PORT, connect, post, running_server
 
 FILE = Path("coefficients.csv")
 README = Path(__file__).parent.parent / "README.md"
 [FETCH] = [block for block in README.read_text().split("\n\n") if block.startswith("    ") and " -z " in block]
-PORT = int(os.environ["PORT"])
 
 if not shutil.which("curl"):
     Path(os.environ["SKIP_FILE"]).write_text("curl isn't installed")
     sys.exit()
 
 
-def connect():
-    return http.client.HTTPConnection("127.0.0.1", PORT, timeout=60)
-
-
 def save(path, pole, revision="", bits=16):
     form = f"name=Tone&poles={pole}&gain=1&headroom=20&word_length={bits}&revision={revision}"
-    client = connect()
-    client.request("POST", path, form, {"content-type": "application/x-www-form-urlencoded"})
-    reply = client.getresponse()
-    assert reply.status == 303
-    return reply.getheader("location")
+    status, design = post(connect(), path, form)
+    assert status == 303
+    return design
 
 
 def start_fetch(design, port, **options):
@@ -92,7 +87,6 @@ def a_cut_fetch_leaves_the_file_as_it_was():
     assert run_fetch(tone) and has_a1(-4096)
     second = snapshot()
     assert run_fetch(tone) and snapshot() == second
-    FILE.unlink()
 
 
 def fill_disk():
@@ -132,22 +126,22 @@ def whatever_goes_wrong_the_file_is_whole():
 
         assert snapshot() == latest and run_fetch(tone) and snapshot() == latest
 
-    FILE.unlink()
 
-
-relay = socket.create_server(("127.0.0.1", PORT + 1))
-relay.settimeout(60)
-server = subprocess.Popen([os.environ["PROGRAM"]], stdout=subprocess.PIPE)
-try:
-    assert server.stdout.readline().startswith(b"ready")
-    whatever_goes_wrong_the_file_is_whole()
-    a_cut_fetch_leaves_the_file_as_it_was()
-
+def fetched_tone():
     tone = save("/designs", 0.5)
     assert run_fetch(tone) and has_a1(-8192)
+    return tone
+
+
+def an_unchanged_design_leaves_the_file_alone():
+    tone = fetched_tone()
     first = snapshot()
     time.sleep(3)
     assert run_fetch(tone) and snapshot() == first
+
+
+def each_quick_edit_is_fetched_once():
+    tone = fetched_tone()
 
     # curl compares the dates too, and would drop a download that had the same one as its file.
     for revision, (pole, word) in enumerate([(0.25, -4096), (0.75, -12288), (0.25, -4096)]):
@@ -156,13 +150,31 @@ try:
         latest = snapshot()
         assert run_fetch(tone) and snapshot() == latest
 
-    # A header that's sent twice, or isn't text, isn't a date.
+
+def a_design_that_stops_working_leaves_the_file_as_it_was():
+    tone = fetched_tone()
+    before = snapshot()
+    save(tone, 0.99, 0, bits=4)
+    assert not run_fetch(tone) and snapshot() == before
+
+
+def a_header_that_is_sent_twice_or_is_not_text_is_not_a_date():
+    tone = save("/designs", 0.5)
     late = "Thu, 31 Dec 2099 00:00:00 GMT"
     assert status_with_dates(tone, late) == 304
     assert status_with_dates(tone, late, late) == 200 and status_with_dates(tone, b"\xff") == 200
 
-    save(tone, 0.99, 3, bits=4)
-    assert not run_fetch(tone) and snapshot() == latest
-finally:
-    server.terminate()
-    server.wait(30)
+
+relay = socket.create_server(("127.0.0.1", PORT + 1))
+relay.settimeout(60)
+with running_server():
+    for check in [
+        whatever_goes_wrong_the_file_is_whole,
+        a_cut_fetch_leaves_the_file_as_it_was,
+        an_unchanged_design_leaves_the_file_alone,
+        each_quick_edit_is_fetched_once,
+        a_design_that_stops_working_leaves_the_file_as_it_was,
+        a_header_that_is_sent_twice_or_is_not_text_is_not_a_date,
+    ]:
+        FILE.unlink(missing_ok=True)
+        check()

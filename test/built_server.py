@@ -1,23 +1,10 @@
 #!/usr/bin/env python3
 """Drives the built server, and checks its downloads against sums that share none of its code."""
-import cmath, csv, io, itertools, math, os, subprocess, time
+import cmath, itertools, math, os, time
 from concurrent.futures import ThreadPoolExecutor
 from urllib.parse import urlencode
-from urllib.request import ProxyHandler, build_opener
 
-URL = os.environ["URL"]
-fetch = build_opener(ProxyHandler({})).open
-
-
-def start():
-    server = subprocess.Popen([os.environ["PROGRAM"]], stdout=subprocess.PIPE)
-    assert server.stdout.readline().startswith(b"ready")
-    return server
-
-
-def stop(server):
-    server.terminate()
-    server.wait(30)
+from harness import URL, download, fetch, running_server
 
 
 def save(poles, zeros, bits, headroom, gain=""):
@@ -29,10 +16,6 @@ def save(poles, zeros, bits, headroom, gain=""):
                 headroom=headroom, gain=gain)
     reply = fetch(URL + "/designs", urlencode(form).encode())
     return reply.url, reply.read().decode()
-
-
-def download(design):
-    return list(csv.DictReader(io.StringIO(fetch(design + "/coefficients.csv").read().decode())))
 
 
 def levels(row, angles):
@@ -128,25 +111,18 @@ def the_slowest_table_holds_up_no_other_page():
     assert took_again < took / 10 and again == page
 
 
-server = start()
-try:
+with running_server():
     the_slowest_table_holds_up_no_other_page()
-finally:
-    stop(server)
 
 # A table has 20 s. That's measured in the server's CPU time, since other scripts share the machine.
 assert os.times().children_user + os.times().children_system < 20
 
-server = start()
-try:
+with running_server():
     no_ordering_beats_the_reported_one()
     design = the_largest_design_has_true_peaks()
     before = download(design)
     with ThreadPoolExecutor(8) as pool:
         assert len(set(pool.map(largest_design, [i / 1000 for i in range(1, 9)]))) == 8
 
-    stop(server)
-    server = start()
+with running_server():
     assert download(design) == before
-finally:
-    stop(server)

@@ -1,34 +1,14 @@
 #!/usr/bin/env python3
 """Fills the built server from many clients at once, and checks its limit of 100,000 designs."""
-import http.client, os, re, subprocess
+import re
 from collections import Counter
 from concurrent.futures import ThreadPoolExecutor
+
+from harness import connect, post, running_server
 
 LIMIT = 100_000
 CLIENTS = 50
 FORM = "name=Test&poles=0.5&word_length=16&headroom=6"
-
-
-def start():
-    server = subprocess.Popen([os.environ["PROGRAM"]], stdout=subprocess.PIPE)
-    assert server.stdout.readline().startswith(b"ready")
-    return server
-
-
-def stop(server):
-    server.terminate()
-    server.wait(30)
-
-
-def connect():
-    return http.client.HTTPConnection("127.0.0.1", int(os.environ["PORT"]), timeout=60)
-
-
-def post(client, path, form):
-    client.request("POST", path, form.encode(), {"content-type": "application/x-www-form-urlencoded"})
-    reply = client.getresponse()
-    reply.read()
-    return reply.status, reply.getheader("location")
 
 
 def add_designs(count):
@@ -47,8 +27,7 @@ def listed(client):
     return designs
 
 
-server = start()
-try:
+with running_server():
     # Each client asks for one more than its share, so they race for the last places.
     with ThreadPoolExecutor(CLIENTS) as pool:
         replies = sum(pool.map(add_designs, [LIMIT // CLIENTS + 1] * CLIENTS), [])
@@ -56,8 +35,7 @@ try:
     assert Counter(status for status, _ in replies) == {303: LIMIT, 409: CLIENTS}
     saved = [design for status, design in replies if status == 303]
 
-    stop(server)
-    server = start()
+with running_server():
     client = connect()
     assert sorted(listed(client)) == sorted(saved)
 
@@ -65,5 +43,3 @@ try:
     assert post(client, saved[0], FORM + "&revision=0")[0] == 303
     assert post(client, saved[1] + "/delete", "revision=0")[0] == 303
     assert [status for status, _ in add_designs(2)] == [303, 409]
-finally:
-    stop(server)

@@ -1,11 +1,11 @@
 #!/usr/bin/env python3
 """Starts the built server on two designs that were saved before tolerances, depths and dates."""
-import os, re, subprocess, tarfile
+import os, re, tarfile
 from email.utils import formatdate
 from urllib.error import HTTPError
-from urllib.request import ProxyHandler, Request, build_opener
+from urllib.request import Request
 
-URL = os.environ["URL"]
+from harness import URL, fetch, running_server
 
 # What the program that saved them gave as their downloads.
 ROWS = {
@@ -15,8 +15,6 @@ ROWS = {
         "2,1000,2000,1000,-22938,8397,16,14,-0.003,false,false",
     ],
 }
-
-fetch = build_opener(ProxyHandler({})).open
 
 
 def get(path):
@@ -38,9 +36,7 @@ with tarfile.open(os.path.join(os.path.dirname(__file__), "old_data.tar.gz")) as
         with open(os.path.join("data", member.name), "wb") as file:
             file.write(archive.extractfile(member).read())
 
-server = subprocess.Popen([os.environ["PROGRAM"]], stdout=subprocess.PIPE)
-try:
-    assert server.stdout.readline().startswith(b"ready")
+with running_server():
     designs = {name: path for path, name in re.findall(r"<li><a href='([^']*)'>([^<]*)", get("/"))}
     assert designs.keys() == ROWS.keys()
     for name, path in designs.items():
@@ -60,6 +56,3 @@ try:
         status, date = download_since(path, now)
         assert status == 200 and date is not None
         assert download_since(path, date) == (304, date)
-finally:
-    server.terminate()
-    server.wait(30)

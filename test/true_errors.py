@@ -1,14 +1,13 @@
 #!/usr/bin/env python3
 """Checks the built server's errors for sharp filters, against 60-digit sums that share none of its
 code. Give it a number to try more designs than the gate does."""
-import cmath, csv, functools, io, math, os, random, subprocess, sys
+import cmath, functools, math, random, sys
 from decimal import Decimal, getcontext
 from urllib.error import HTTPError
 from urllib.parse import urlencode
-from urllib.request import ProxyHandler, build_opener
 
-URL = os.environ["URL"]
-fetch = build_opener(ProxyHandler({})).open
+from harness import URL, download, fetch, running_server
+
 getcontext().prec = 60
 
 # A frequency is held as its cosine, and a quadratic c0 + c1/z + c2/z² as its three coefficients.
@@ -96,8 +95,7 @@ def check(seed):
     form = dict(name="Test", poles=written(poles), zeros=written(zeros), word_length=bits,
                 headroom=6, gain=gain, depth=depth)
     try:
-        design = fetch(URL + "/designs", urlencode(form).encode()).url
-        rows = list(csv.DictReader(io.StringIO(fetch(design + "/coefficients.csv").read().decode())))
+        rows = download(fetch(URL + "/designs", urlencode(form).encode()).url)
     except HTTPError as refusal:
         assert refusal.code == 409, form
         return None
@@ -111,13 +109,8 @@ def check(seed):
     return excess
 
 
-server = subprocess.Popen([os.environ["PROGRAM"]], stdout=subprocess.PIPE)
-try:
-    assert server.stdout.readline().startswith(b"ready")
+with running_server():
     count = int(sys.argv[1]) if sys.argv[1:] else 120
     excesses = [excess for excess in map(check, range(count)) if excess is not None]
     assert len(excesses) > count / 3
     print(f"{len(excesses)} errors were {min(excesses):.4f} to {max(excesses):.4f} dB over")
-finally:
-    server.terminate()
-    server.wait(30)
