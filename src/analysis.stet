@@ -31,7 +31,7 @@ pub fn analyze(filter: Filter) -> Analysis uses nothing {
   // Just the stages that work have an error of their own.
   claim result.stage_errors.size == result.cascade.stages.size
   claim every at, it in result.cascade.stages {
-    (result.stage_errors[at] is not none) == (it.is_stable() and not it.is_silent())
+    (result.stage_errors[at] is not none) == it.is_working()
   }
 
   built = cascade.build(filter)

@@ -107,6 +107,16 @@ pub fn Biquad.saturated(self) -> List<Text> {
   @coefficients().filter(((_, it)) => fixed.saturates(it.ideal, @bits)).map(((name, _)) => name)
 }
 
+// A stage *works* unless rounding has left it unstable or silent.
+pub fn Biquad.works(self) -> Bool {
+  claim result == @is_working()
+
+  @is_stable() and not @is_silent()
+}
+
+// What claims mean by `works`. It's kept apart, so that a slip in the code can't change them too.
+pub spec fn Biquad.is_working(self) -> Bool { @is_stable() and not @is_silent() }
+
 // Whether both rounded poles are inside the unit circle. This is the stability triangle, which is
 // exact on words, where a radius that's computed from them might not be.
 pub fn Biquad.is_stable(self) -> Bool {

@@ -27,6 +27,12 @@ test "rounding can silence a stage" {
     and not biquad_of("", "", 0.01, 8).is_silent()
 }
 
+test "a stage works just when it's neither unstable nor silent" {
+  expect biquad_of("0.5", bits: 8).works()
+  expect not biquad_of("0.999", bits: 8).works()
+    and not biquad_of("0.5", gain: 0.001, bits: 8).works()
+}
+
 test "any one word, of either sign, lets a signal through" {
   var faint = biquad_of("", "", 0.001, 8)
   expect faint.is_silent()

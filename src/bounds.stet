@@ -153,7 +153,7 @@ pub fn ideal(section: Section, gain_db: F64) -> Shape {
 }
 
 pub fn rounded(stage: Biquad) -> Shape {
-  require stage.is_stable() and not stage.is_silent()
+  require stage.works()
 
   Shape {
     numerator: with_words(stage.b0.word, stage.b1.word, stage.b2.word),

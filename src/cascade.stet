@@ -11,8 +11,18 @@ import ./roots { Root }
 pub data Cascade is Json {
   stages: List<Biquad>,
   stage_gain: F64,  // The size of each stage's share of the filter's gain.
-  choice: Choice?,  // There's none if rounding leaves a stage unstable or silent.
+  choice: Choice?,  // There's one just when the filter works.
 }
+
+// A filter works when all of its stages do. One that doesn't has no ordering, peak or error.
+pub fn Cascade.works(self) -> Bool {
+  claim result == @is_working()
+
+  @stages.all(stage => stage.works())
+}
+
+// What claims mean by `works`.
+pub spec fn Cascade.is_working(self) -> Bool { @stages.all(it => it.is_working()) }
 
 // The peak gain at the output of the stage that's at this position.
 pub fn Cascade.node_peak(self, position: Size) -> Decibels? {
@@ -59,8 +69,7 @@ pub fn build(filter: Filter) -> Cascade {
     == if filter.gain is some(gain) and gain < 0.0 { 1 } else { 0 }
 
   // Only a filter that still works is ordered, and it only fits if all of its nodes do.
-  claim (result.choice is not none)
-    == result.stages.all(it => it.is_stable() and not it.is_silent())
+  claim (result.choice is not none) == result.is_working()
   claim if result.choice is some(choice) {
     choice.node_peaks.size == result.stages.size
       and if choice.fits {
@@ -96,7 +105,7 @@ pub fn build(filter: Filter) -> Cascade {
   }
 
   found = unordered(filter)
-  if not found.stages.all(it => it.is_stable() and not it.is_silent()) { return found }
+  if not found.works() { return found }
   choice = best_choice(transfers(found.stages), filter.headroom)
   Cascade { ..found, stages: arranged(found.stages, choice.order), choice }
 }

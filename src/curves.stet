@@ -90,7 +90,7 @@ fn merged(first: [F64], second: [F64]) -> List<F64> {
 fn transfers(built: Cascade) -> (List<Transfer>, List<Transfer>) {
   gain_db = 20.0 * built.stage_gain.log10()
   ideal = built.stages.map(stage => response.ideal(stage.section, gain_db))
-  if built.choice is none { return (ideal, []) }
+  if not built.works() { return (ideal, []) }
   (ideal, built.stages.map(stage => response.rounded(stage)))
 }
 

@@ -34,11 +34,11 @@ pub fn floor_of(built: Cascade, depth: Depth) -> F64 {
   peak.at_center - F64(depth.units) / 1000.0
 }
 
-// There's none if rounding leaves a stage unstable or silent.
+// There's none if the filter doesn't work.
 pub fn of_filter(built: Cascade, floor_db: F64) -> Deviation? {
-  claim (result is not none) == built.stages.all(it => it.is_stable() and not it.is_silent())
+  claim (result is not none) == built.is_working()
 
-  if not built.stages.all(it => it.is_stable() and not it.is_silent()) { return none }
+  if not built.works() { return none }
   rounded = built.stages.map(stage => some(bounds.rounded(stage)))
   comparison = Comparison { ideal: ideal_shapes(built), rounded, floor_db }
   worst = search(span => comparison.error_in(span))
@@ -47,11 +47,10 @@ pub fn of_filter(built: Cascade, floor_db: F64) -> Deviation? {
 
 // The error that the filter would have if only the stage at this position were rounded.
 pub fn of_stage(built: Cascade, position: Size, floor_db: F64) -> Decibels? {
-  claim (result is not none)
-    == (built.stages[position].is_stable() and not built.stages[position].is_silent())
+  claim (result is not none) == built.stages[position].is_working()
 
   stage = built.stages[position]
-  if not stage.is_stable() or stage.is_silent() { return none }
+  if not stage.works() { return none }
   var rounded = List<Shape?>.filled(built.stages.size, none)
   rounded[position] = bounds.rounded(stage)
   comparison = Comparison { ideal: ideal_shapes(built), rounded, floor_db }

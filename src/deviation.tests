@@ -239,7 +239,7 @@ test "each stage's row and page show the error that it causes alone" with scenar
   })
 }
 
-test "a broken filter has no error and isn't within any tolerance, but a saturated one has"
+test "a filter that doesn't work has no error and isn't within tolerance, but a saturated one has"
     with scenarios {
   with_server(() => {
     for fields in [unstable, silent, Fields { ..narrow, word_length: "12" }] {

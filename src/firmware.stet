@@ -22,8 +22,8 @@ data Row is csv.Csv {
   strays: Bool,
 }
 
-// Has a row for each stage, in the order that they run. There's no sheet for a filter that rounding
-// has made unstable or silent, since a build that fetches it wouldn't see the page's warning.
+// Has a row for each stage, in the order that they run. There's no sheet for a filter that doesn't
+// work, since a build that fetches it wouldn't see the page's warning.
 pub fn sheet(found: Analysis, filter: Filter) -> csv.Writer? {
   var writer = csv.Writer.for_programs(',')
   writer.write_header<Row>()
@@ -36,6 +36,8 @@ pub fn sheet(found: Analysis, filter: Filter) -> csv.Writer? {
 
 fn rows(found: Analysis, filter: Filter) -> List<Row>? {
   spec stages = found.cascade.stages
+
+  // An analysis lacks these just when its filter doesn't work, which `flags_can_be_trusted` uses.
   claim (result is none) == (found.cascade.choice is none or found.deviation is none)
   claim if result is some(made)
       and found.cascade.choice is some(choice)
@@ -108,6 +110,6 @@ pub proof fn flags_can_be_trusted(filter: Filter) {
 
   // However far a filter strays, it's only withheld if it doesn't work.
   claim if analysis.analyze(filter) returns found and rows(found, filter) returns made {
-    (made is not none) == found.cascade.stages.all(it => it.is_stable() and not it.is_silent())
+    (made is not none) == found.cascade.is_working()
   }
 }

@@ -14,7 +14,7 @@ pub fn stage_of(found: Analysis) -> Size? {
   worst_stages(stages, found.stage_errors).max_by(at => margin_at_risk(stages[at]))
 }
 
-// The positions of the stages that rounding harms most, in order. A stage that's unstable or silent
+// The positions of the stages that rounding harms most, in order. A stage that doesn't work
 // has no error. One with a real error counts as changed even if its words are exact, since working
 // out its coefficients in floats has rounded them too.
 fn worst_stages(stages: [Biquad], errors: [Decibels?]) -> List<Size> {
@@ -50,8 +50,6 @@ fn margin_at_risk(stage: Biquad) -> F64 {
   sensitivity.poles_of(stage).map(pole => pole.margin_at_risk()).max() else 0.0
 }
 
-spec fn works(stage: Biquad) -> Bool { stage.is_stable() and not stage.is_silent() }
-
 // Whether the stage's words are its coefficients, and its error could be nothing.
 spec fn is_left_alone(stage: Biquad, error: Decibels?) -> Bool {
   error is some(it)
@@ -63,16 +61,15 @@ spec fn is_left_alone(stage: Biquad, error: Decibels?) -> Bool {
 
 // What someone who widens the marked stage relies on.
 pub proof fn mark_can_be_trusted(filter: Filter) {
-  // A stage that's unstable or silent is never passed over for one that works.
+  // A stage that doesn't work is never passed over for one that does.
   claim if analysis.analyze(filter) returns found and stage_of(found) returns marked {
-    found.cascade.stages.all(it => works(it))
-      or (marked is some(at) and not works(found.cascade.stages[at]))
+    found.cascade.is_working() or (marked is some(at) and not found.cascade.stages[at].is_working())
   }
 
   // Otherwise no error that's over 0.01 dB is over the marked stage's.
   claim if analysis.analyze(filter) returns found
       and stage_of(found) returns some(marked)
-      and found.cascade.stages.all(it => works(it)) {
+      and found.cascade.is_working() {
     found.stage_errors[marked] is some(own)
       and every error in found.stage_errors { error is some(it) and it <= max(own, 0.01) }
   }

@@ -63,7 +63,7 @@ test "the worst frequency is marked, at the left edge if it's lower" {
   expect svg.contains(">worst<")
 }
 
-test "a broken filter's logarithmic chart has just the ideal curve and the floor" {
+test "if the filter doesn't work, its logarithmic chart has just the ideal curve and the floor" {
   svg = log_response(Output { ..falling, rounded: none }, -20.0, none).into_text()
   expect svg.count("<polyline") == 1 and svg.contains(">floor<") and not svg.contains(">worst<")
 }

@@ -35,10 +35,10 @@ pub fn overview(id: Str, filter: Filter, found: Analysis) -> Html {
       """)
   }
 
-  download: Html = if built.choice is none {
-    ""
-  } else {
+  download: Html = if built.works() {
     "<a href='/designs/{id}/coefficients.csv'>Download the coefficients</a>"
+  } else {
+    ""
   }
 
   """
@@ -257,11 +257,9 @@ fn reasons(trial: Trial) -> List<Text> {
   var found = List<Text>()
   if trial.is_unstable { found.push("Doesn't work: a stage is unstable.") }
   if trial.is_silent { found.push("Doesn't work: a stage is silent.") }
-  if trial.peak is not none and not trial.fits { found.push("Doesn't fit the headroom.") }
-  if trial.error is not none and not trial.is_within_tolerance {
-    found.push("Not within tolerance.")
-  }
-
+  if not trial.works() { return found }
+  if not trial.fits { found.push("Doesn't fit the headroom.") }
+  if not trial.is_within_tolerance { found.push("Not within tolerance.") }
   found
 }
 

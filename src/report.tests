@@ -164,10 +164,10 @@ test "a word length's row has its own numbers, and every reason why it doesn't p
     is_within_tolerance: true,
   }
 
-  broken = Trial { ..good, peak: none, fits: false, error: none, is_within_tolerance: false }
+  not_working = Trial { ..good, peak: none, fits: false, error: none, is_within_tolerance: false }
   trials = [
-    Trial { ..broken, word_length: 2, is_unstable: true, is_silent: true },
-    Trial { ..broken, word_length: 3, is_silent: true, saturates: true },
+    Trial { ..not_working, word_length: 2, is_unstable: true, is_silent: true },
+    Trial { ..not_working, word_length: 3, is_silent: true, saturates: true },
     Trial { ..good, word_length: 4, peak: 7, fits: false, error: 2, is_within_tolerance: false },
     Trial { ..good, word_length: 5, saturates: true },
     good,

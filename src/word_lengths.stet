@@ -8,7 +8,7 @@ import ./deviation
 import ./filter { Decibels, Filter }
 import ./fixed { WordLength }
 
-// How a filter does at one word length. It has no peak or error if it's unstable or silent.
+// How a filter does at one word length. It has no peak or error if it doesn't work.
 pub data Trial is Json {
   word_length: WordLength,
   is_unstable: Bool,
@@ -19,6 +19,8 @@ pub data Trial is Json {
   error: Decibels?,
   is_within_tolerance: Bool,
 }
+
+pub fn Trial.works(self) -> Bool { not @is_unstable and not @is_silent }
 
 // A filter that doesn't work neither fits nor is within tolerance.
 pub fn Trial.passes(self) -> Bool { @fits and @is_within_tolerance }
@@ -97,10 +99,11 @@ pub fn advise(all: [Trial]) -> Advice {
 // Whether a trial says what a design's pages and download do, since they're made from its analysis.
 spec fn Trial.agrees_with(self, found: Analysis, filter: Filter) -> Bool {
   stages = found.cascade.stages
-  works = stages.all(it => it.is_stable() and not it.is_silent())
+  works = found.cascade.is_working()
   @word_length == filter.word_length
     and @is_unstable == stages.any(it => not it.is_stable())
     and @is_silent == stages.any(it => it.is_silent())
+    and @works() == works
     and @saturates == stages.any(it => not it.is_within_format())
     and @peak?.units == found.cascade.choice?.peak
     and @error == found.deviation?.error

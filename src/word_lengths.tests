@@ -97,7 +97,8 @@ test "the table leads from a warning to a word length that passes" with scenario
   })
 }
 
-test "a broken design links to its table, which still names a word length" with scenarios {
+test "a design that doesn't work links to its table, which still names a word length"
+    with scenarios {
   with_server(() => {
     path = saved(Fields { ..narrow, word_length: "12" })
     expect download(path).status() == 409 and anonymous().get(path).contains("{path}/word-lengths")

@@ -88,7 +88,7 @@ def random_stage(rng):
 
 
 def check(seed):
-    """Returns how far over the true error the reported one is, or None for a broken filter."""
+    """Returns how far over the true error the reported one is, or None if the filter doesn't work."""
     rng = random.Random(seed)
     poles, zeros = zip(*(random_stage(rng) for _ in range(rng.randint(1, 3))))
     depth, bits, gain = rng.choice([1, 20, 60, 120]), rng.choice([20, 26, 32, 32]), rng.uniform(0.1, 1)
