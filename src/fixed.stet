@@ -1,7 +1,10 @@
 // The fixed-point format of a coefficient. A word has two integer bits, counting the sign, so it
 // covers -2 up to one step under 2. It's held as a count of steps.
 
-pub type WordLength = Int where 2 <= it <= 32
+pub const min_bits = 2
+pub const max_bits = 32
+
+pub type WordLength = Int where min_bits <= it <= max_bits
 
 // The word that stands for 1.
 pub fn one(bits: WordLength) -> Int { 1 << (bits - 2) }

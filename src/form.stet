@@ -8,7 +8,7 @@ import ./filter {
   Decibels, Depth, Filter, Gain, Headroom, Poles, Tolerance, Zeros, default_depth,
   default_tolerance,
 }
-import ./fixed { WordLength }
+import ./fixed { WordLength, max_bits, min_bits }
 import ./roots { Root }
 import ./state { Design, Name }
 
@@ -79,7 +79,7 @@ pub fn Fields.design(self) -> Design {
   }
 
   word_length = read_word_length(@word_length.trim())
-    else fail Refusal { message: "The word length has to be 2 to 32 bits." }
+    else fail Refusal { message: "The word length has to be {min_bits} to {max_bits} bits." }
 
   headroom = read_headroom(@headroom.trim())
     else fail Refusal { message: "The headroom has to be 0 to 1000 dB, with up to three decimals." }

@@ -266,7 +266,7 @@ fn reasons(trial: Trial) -> List<Text> {
 fn advice_notice(advice: Advice) -> Html {
   match advice {
     :passes(shortest, failures) => {
-      longer = if shortest == 32 {
+      longer = if shortest == fixed.max_bits {
         ""
       } else if failures.is_empty() {
         " Every longer one passes too."

@@ -6,7 +6,9 @@ import ./analysis { Analysis }
 import ./cascade
 import ./deviation
 import ./filter { Decibels, Filter }
-import ./fixed { WordLength }
+import ./fixed { WordLength, max_bits, min_bits }
+
+const word_length_count = max_bits - min_bits + 1
 
 // How a filter does at one word length. It has no peak or error if it doesn't work.
 pub data Trial is Json {
@@ -37,12 +39,15 @@ pub fn of(request: Request, filter: Filter) -> List<Trial> {
 
 // The filter's own word length makes no difference.
 fn trials(filter: Filter) -> List<Trial> uses nothing {
-  claim result.size == 31
+  claim result.size == word_length_count
   claim every at, it in result {
-    it.word_length == at + 2 and it == trial(Filter { ..filter, word_length: at + 2 })
+    it.word_length == min_bits + at and it == trial(Filter { ..filter, word_length: min_bits + at })
   }
 
-  List.filled_by(31, at => trial(Filter { ..filter, word_length: at + 2 }))
+  // README.md's range is written out here, so that a slip in the constants can't go unnoticed.
+  claim result.first()?.word_length == 2 and result.last()?.word_length == 32
+
+  List.filled_by(word_length_count, at => trial(Filter { ..filter, word_length: min_bits + at }))
 }
 
 fn trial(filter: Filter) -> Trial {
@@ -62,16 +67,23 @@ fn trial(filter: Filter) -> Trial {
   }
 }
 
+// The trial of this word length, in a list that has one for each, from the shortest up.
+spec fn trial_at(all: [Trial], bits: WordLength) -> Trial {
+  require all.size == word_length_count
+
+  all[bits - min_bits]
+}
+
 pub type Advice =
   | passes(shortest: WordLength, longer_failures: List<WordLength>)
   | none_passes(shortest_within_tolerance: WordLength?)
 
 pub fn advise(all: [Trial]) -> Advice {
-  require all.size == 31, every at, it in all { it.word_length == at + 2 }
+  require all.size == word_length_count, every at, it in all { it.word_length == min_bits + at }
 
   // The one that's named passes, no shorter one does, and just the longer failures are listed.
   claim if result is :passes(shortest, failures) {
-    all[shortest - 2].passes()
+    trial_at(all, shortest).passes()
       and (every it in all {
         if it.word_length < shortest { not it.passes() }
       })
@@ -87,7 +99,7 @@ pub fn advise(all: [Trial]) -> Advice {
     }
   }
 
-  claim if result is :none_passes(some(bits)) { all[bits - 2].is_within_tolerance }
+  claim if result is :none_passes(some(bits)) { trial_at(all, bits).is_within_tolerance }
 
   first = all.find_where(it => it.passes())
     else return :none_passes(all.first_where(it => it.is_within_tolerance)?.word_length)
@@ -120,7 +132,7 @@ spec fn Trial.agrees_with(self, found: Analysis, filter: Filter) -> Bool {
 pub proof fn rows_can_be_trusted(filter: Filter, word_length: WordLength) {
   spec saved = Filter { ..filter, word_length }
   claim if trials(filter) returns all and analysis.analyze(saved) returns found {
-    all[word_length - 2].agrees_with(found, saved)
+    trial_at(all, word_length).agrees_with(found, saved)
   }
 
   trial_agrees(saved)
