@@ -3,14 +3,14 @@ import json { Json }
 import server/cached
 import server/http { Request }
 import ./cascade { Cascade }
-import ./curves { Curves, Output }
+import ./curves { Curves }
 import ./deviation { Deviation }
 import ./filter { Decibels, Filter }
 
 pub data Analysis is Json {
   cascade: Cascade,
-  curves: Curves,
-  output: Output,
+  linear_curves: Curves,
+  log_curves: Curves,
   floor_db: F64,
   deviation: Deviation?,          // There's none if the rounded filter doesn't work.
   stage_errors: List<Decibels?>,  // with each stage alone rounded
@@ -38,8 +38,8 @@ pub fn analyze(filter: Filter) -> Analysis uses nothing {
   floor_db = deviation.floor_of(built, filter.depth)
   worst = deviation.of_filter(built, floor_db)
   Analysis {
-    curves: curves.of(built),
-    output: curves.of_output(built, worst?.frequency),
+    linear_curves: curves.for_linear_axis(built),
+    log_curves: curves.for_log_axis(built, worst?.frequency),
     floor_db,
     deviation: worst,
     stage_errors: List.filled_by(built.stages.size, at => deviation.of_stage(built, at, floor_db)),

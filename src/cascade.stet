@@ -87,7 +87,7 @@ pub fn build(filter: Filter) -> Cascade {
 
   claim if result.choice is some(choice) {
     every at, peak in choice.node_peaks {
-      peak == peak_of(transfers(paired), choice.order[..at + 1])
+      peak == peak_of(rounded_transfers(paired), choice.order[..at + 1])
     }
   }
 
@@ -99,14 +99,16 @@ pub fn build(filter: Filter) -> Cascade {
   claim if result.choice is some(choice) {
     every other: List<Stage> {
       if is_ordering(other, paired.size) {
-        any at in 0..other.size { peak_of(transfers(paired), other[..at + 1]) >= choice.peak }
+        any at in 0..other.size {
+          peak_of(rounded_transfers(paired), other[..at + 1]) >= choice.peak
+        }
       }
     }
   }
 
   found = unordered(filter)
   if not found.works() { return found }
-  choice = best_choice(transfers(found.stages), filter.headroom)
+  choice = best_choice(rounded_transfers(found.stages), filter.headroom)
   Cascade { ..found, stages: arranged(found.stages, choice.order), choice }
 }
 
@@ -119,7 +121,7 @@ fn unordered(filter: Filter) -> Cascade {
   Cascade { stages, stage_gain, choice: none }
 }
 
-fn transfers(stages: [Biquad]) -> List<Transfer> {
+pub fn rounded_transfers(stages: [Biquad]) -> List<Transfer> {
   claim result.size == stages.size
   claim every at, it in result { identical(it, response.rounded(stages[at])) }
 

@@ -2,7 +2,7 @@
 import markup
 import math { pi }
 import ./biquad { Biquad }
-import ./curves { Curves, Output, lowest_frequency }
+import ./curves { Curves, lowest_frequency }
 import ./filter { Headroom }
 import ./roots { Point }
 import ./sensitivity { Pole }
@@ -23,8 +23,8 @@ const level_ticks = 6
 
 // The ideal and rounded responses at one stage's output.
 pub fn response(curves: Curves, node: Size, headroom: Headroom) -> Html {
-  ideal = curves.ideal[node]
-  rounded = curves.rounded.get(node)
+  ideal = curves.nodes[node].ideal
+  rounded = curves.nodes[node].rounded
   limit = F64(headroom.units) / 1000.0
   axes = linear_axes(if rounded is some(levels) { ideal + levels } else { ideal }, limit)
 
@@ -59,7 +59,8 @@ fn tick_above(level: F64, tick_db: Int) -> Int {
 }
 
 // The whole filter's ideal and rounded responses, with the floor and the error's worst frequency.
-pub fn log_response(output: Output, floor_db: F64, worst: F64?) -> Html {
+pub fn log_response(curves: Curves, floor_db: F64, worst: F64?) -> Html {
+  output = curves.output()
   axes = log_axes(output.ideal + (output.rounded else []), floor_db)
   var parts = axes.grid()
   parts.push(axes.level_line(floor_db, "floor"))
@@ -68,9 +69,9 @@ pub fn log_response(output: Output, floor_db: F64, worst: F64?) -> Html {
   }
 
   // The curves go on top, or the mark would hide a narrow notch.
-  parts.push(axes.curve(output.frequencies, output.ideal, ideal_color, 3))
+  parts.push(axes.curve(curves.frequencies, output.ideal, ideal_color, 3))
   if output.rounded is some(levels) {
-    parts.push(axes.curve(output.frequencies, levels, rounded_color, 1))
+    parts.push(axes.curve(curves.frequencies, levels, rounded_color, 1))
   }
 
   """

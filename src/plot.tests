@@ -1,9 +1,14 @@
+import ./curves { Levels }
 import ./testing/samples { biquad_of }
 
 const slope = Curves {
   frequencies: [0.0, 0.25, 0.5],
-  ideal: [[0.0, -40.0, -500.0]],
-  rounded: [[10.0, -40.0, -100.0]],
+  nodes: [Levels { ideal: [0.0, -40.0, -500.0], rounded: [10.0, -40.0, -100.0] }],
+}
+
+// The curves as they'd be if the filter didn't work.
+fn only_ideal(all: Curves) -> Curves {
+  Curves { ..all, nodes: all.nodes.map(node => Levels { ..node, rounded: none }) }
 }
 
 test "both curves are drawn to scale, under the headroom's line" {
@@ -13,19 +18,14 @@ test "both curves are drawn to scale, under the headroom's line" {
 }
 
 test "a node's chart has that node's curves and no other's" {
-  flat: List<F64> = [-7.0, -7.0, -7.0]
-  three = Curves {
-    ..slope,
-    ideal: [flat, slope.ideal[0], flat],
-    rounded: [flat, slope.rounded[0], flat],
-  }
-
+  flat = Levels { ideal: [-7.0, -7.0, -7.0], rounded: [-7.0, -7.0, -7.0] }
+  three = Curves { ..slope, nodes: [flat, slope.nodes[0], flat] }
   expect response(three, 1, 12).into_text()
     == response(slope, 0, 12).into_text().replace("stage 1", "stage 2")
 }
 
 test "a distant headroom doesn't squeeze the curves" {
-  svg = response(Curves { ..slope, rounded: [] }, 0, 500).into_text()
+  svg = response(only_ideal(slope), 0, 500).into_text()
   expect svg.count("<polyline") == 1 and svg.contains("50,58 ") and not svg.contains("headroom")
 }
 
@@ -41,10 +41,9 @@ test "the close-up is centered on the ideal pole, and shows where it moved" {
   expect close_up(biquad_of("", "-1", bits: 6)).text() == ""
 }
 
-const falling = Output {
+const falling = Curves {
   frequencies: [0.00001, 0.001, 0.5],
-  ideal: [0.0, -10.0, -500.0],
-  rounded: [3.0, -10.0, -20.0],
+  nodes: [Levels { ideal: [0.0, -10.0, -500.0], rounded: [3.0, -10.0, -20.0] }],
 }
 
 test "the logarithmic chart draws both curves to scale, from 0.00001 to 0.5, above the floor" {
@@ -64,7 +63,7 @@ test "the worst frequency is marked, at the left edge if it's lower" {
 }
 
 test "if the filter doesn't work, its logarithmic chart has just the ideal curve and the floor" {
-  svg = log_response(Output { ..falling, rounded: none }, -20.0, none).into_text()
+  svg = log_response(only_ideal(falling), -20.0, none).into_text()
   expect svg.count("<polyline") == 1 and svg.contains(">floor<") and not svg.contains(">worst<")
 }
 

@@ -135,7 +135,8 @@ test "each number is under its own heading" {
 test "a stage's page draws the response at its own output, and the overview the last stage's" {
   filter = filter_of("±0.9j, 0.5±0.5j, -0.8", bits: 8)
   found = analysis.analyze(filter)
-  charts = [0, 1, 2].map(node => plot.response(found.curves, node, filter.headroom).into_text())
+  charts =
+    [0, 1, 2].map(node => plot.response(found.linear_curves, node, filter.headroom).into_text())
   expect overview("id", filter, found).into_text().contains(charts[2])
   for position, chart in charts {
     expect stage_page("id", filter, found, position).into_text().contains(chart)
@@ -146,10 +147,10 @@ test "the overview's logarithmic chart has the design's own floor and worst freq
   filter = Filter { ..filter_of("0.9", gain: 0.1, bits: 8), depth: 15 }
   found = analysis.analyze(filter)
   worst = found.deviation?.frequency else panic("the stage works")
-  expect found.floor_db.is_near(-15.0, 0.002) and found.output.frequencies.has(worst)
+  expect found.floor_db.is_near(-15.0, 0.002) and found.log_curves.frequencies.has(worst)
   expect overview("id", filter, found)
     .into_text()
-    .contains(plot.log_response(found.output, found.floor_db, worst).into_text())
+    .contains(plot.log_response(found.log_curves, found.floor_db, worst).into_text())
 }
 
 test "a word length's row has its own numbers, and every reason why it doesn't pass" {
