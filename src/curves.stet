@@ -20,6 +20,11 @@ pub data Levels is Json {
   rounded: List<F64>?,  // There's none if the filter doesn't work.
 }
 
+// The top of the higher curve.
+pub fn Levels.highest(self) -> F64 {
+  (@ideal + (@rounded else [])).max() else panic("a curve has points")
+}
+
 // The last of the nodes is the filter's output.
 pub data Curves is Json { frequencies: List<F64>, nodes: List<Levels> }
 

@@ -2,7 +2,7 @@
 import markup
 import math { pi }
 import ./biquad { Biquad }
-import ./curves { Curves, lowest_frequency }
+import ./curves { Curves, Levels, lowest_frequency }
 import ./filter { Headroom }
 import ./roots { Point }
 import ./sensitivity { Pole }
@@ -10,7 +10,9 @@ import ./sensitivity { Pole }
 const ideal_color = "#1a5fb4"
 const rounded_color = "#d9480f"
 
-// The chart's area, in pixels.
+// A response chart's size in pixels, and the area within it that the curves have.
+const frame_width = 630
+const frame_height = 320
 const left = 50.0
 const top = 10.0
 const width = 560.0
@@ -21,71 +23,72 @@ data Axes { top_db: Int, tick_db: Int, is_logarithmic: Bool }
 
 const level_ticks = 6
 
-// The ideal and rounded responses at one stage's output.
-pub fn response(curves: Curves, node: Size, headroom: Headroom) -> Html {
-  ideal = curves.nodes[node].ideal
-  rounded = curves.nodes[node].rounded
+// The ideal and rounded responses at one stage's output, with the headroom.
+pub fn linear_chart(curves: Curves, node: Size, headroom: Headroom) -> Html {
+  levels = curves.nodes[node]
   limit = F64(headroom.units) / 1000.0
-  axes = linear_axes(if rounded is some(levels) { ideal + levels } else { ideal }, limit)
-
-  var parts = axes.grid()
+  axes = linear_axes(levels.highest(), limit)
+  var marks = List<Html>()
   if F64(axes.bottom_db()) <= limit <= F64(axes.top_db) {
-    parts.push(axes.level_line(limit, "headroom"))
+    marks.push(axes.level_line(limit, "headroom"))
   }
 
-  parts.push(axes.curve(curves.frequencies, ideal, ideal_color, 3))
-  if rounded is some(levels) {
-    parts.push(axes.curve(curves.frequencies, levels, rounded_color, 1))
+  caption: Html = """
+    Gain in dB from the input to stage {node + 1}'s output, by frequency as a share of the
+    sample rate: {legend}
+    """
+
+  axes.chart(curves.frequencies, levels, marks, "Magnitude response", caption)
+}
+
+// The whole filter's ideal and rounded responses, with the floor and the error's worst frequency.
+pub fn log_chart(curves: Curves, floor_db: F64, worst: F64?) -> Html {
+  levels = curves.output()
+  axes = log_axes(levels.highest(), floor_db)
+  var marks: List<Html> = [axes.level_line(floor_db, "floor")]
+  if worst is some(frequency) {
+    marks.push(axes.frequency_line(max(frequency, lowest_frequency), "worst"))
   }
 
+  caption: Html = """
+    The whole filter's gain in dB, on a logarithmic frequency axis:
+    {legend}
+    """
+
+  axes.chart(curves.frequencies, levels, marks, "Response on a logarithmic frequency axis", caption)
+}
+
+const legend: Html = `<b class="ideal">ideal</b> and <b class="rounded">rounded</b>.`
+
+fn Axes.chart(
+  self,
+  frequencies: [F64],
+  levels: Levels,
+  marks: [Html],
+  label: Str,
+  caption: Html,
+) -> Html {
+  // The curves go on top, or a mark would hide a narrow notch.
+  var parts = @grid() + marks
+  parts.push(@curve(frequencies, levels.ideal, ideal_color, 3))
+  if levels.rounded is some(rounded) { parts.push(@curve(frequencies, rounded, rounded_color, 1)) }
   """
     <figure>
-    <svg viewBox="0 0 630 320" width="630" height="320" font-size="12" role="img" aria-label="Magnitude response">{parts}</svg>
-    <figcaption>Gain in dB from the input to stage {node + 1}'s output, by frequency as a share of the
-    sample rate: <b class="ideal">ideal</b> and <b class="rounded">rounded</b>.</figcaption>
+    <svg viewBox="0 0 {frame_width} {frame_height}" width="{frame_width}" height="{frame_height}" font-size="12" role="img" aria-label="{label}">{parts}</svg>
+    <figcaption>{caption}</figcaption>
     </figure>
     """
 }
 
 // Leaves room for the headroom's line, unless that would squeeze the curves out.
-fn linear_axes(levels: [F64], headroom_db: F64) -> Axes {
-  peak = levels.max() else panic("a curve has points")
+fn linear_axes(peak: F64, headroom_db: F64) -> Axes {
   highest = if peak < headroom_db < peak + 40.0 { headroom_db } else { peak }
   Axes { top_db: tick_above(highest + 6.0, 20), tick_db: 20, is_logarithmic: false }
 }
 
-fn tick_above(level: F64, tick_db: Int) -> Int {
-  tick_db * ((level / F64(tick_db)).ceil().to_int() else panic("a level is finite"))
-}
-
-// The whole filter's ideal and rounded responses, with the floor and the error's worst frequency.
-pub fn log_response(curves: Curves, floor_db: F64, worst: F64?) -> Html {
-  output = curves.output()
-  axes = log_axes(output.ideal + (output.rounded else []), floor_db)
-  var parts = axes.grid()
-  parts.push(axes.level_line(floor_db, "floor"))
-  if worst is some(frequency) {
-    parts.push(axes.frequency_line(max(frequency, lowest_frequency), "worst"))
-  }
-
-  // The curves go on top, or the mark would hide a narrow notch.
-  parts.push(axes.curve(curves.frequencies, output.ideal, ideal_color, 3))
-  if output.rounded is some(levels) {
-    parts.push(axes.curve(curves.frequencies, levels, rounded_color, 1))
-  }
-
-  """
-    <figure>
-    <svg viewBox="0 0 630 320" width="630" height="320" font-size="12" role="img" aria-label="Response on a logarithmic frequency axis">{parts}</svg>
-    <figcaption>The whole filter's gain in dB, on a logarithmic frequency axis:
-    <b class="ideal">ideal</b> and <b class="rounded">rounded</b>.</figcaption>
-    </figure>
-    """
-}
-
 // Has the finest ticks that show the peak and the floor, so that a small error can still be seen.
-fn log_axes(levels: [F64], floor_db: F64) -> Axes {
-  highest = max(levels.max() else panic("a curve has points"), floor_db)
+fn log_axes(peak: F64, floor_db: F64) -> Axes {
+  highest = max(peak, floor_db)
   var decade = 1
   loop {
     for tick_db in [decade, 2 * decade, 3 * decade, 5 * decade] {
@@ -96,6 +99,10 @@ fn log_axes(levels: [F64], floor_db: F64) -> Axes {
 
     decade *= 10
   }
+}
+
+fn tick_above(level: F64, tick_db: Int) -> Int {
+  tick_db * ((level / F64(tick_db)).ceil().to_int() else panic("a level is finite"))
 }
 
 fn Axes.bottom_db(self) -> Int { @top_db - level_ticks * @tick_db }

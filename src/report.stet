@@ -64,8 +64,8 @@ pub fn overview(id: Str, filter: Filter, found: Analysis) -> Html {
     the earliest stage.</p>
     <div class="figures">
     {plot.plane(built.stages)}
-    {plot.response(found.linear_curves, built.stages.size - 1, filter.headroom)}
-    {plot.log_response(found.log_curves, found.floor_db, found.deviation?.frequency)}
+    {plot.linear_chart(found.linear_curves, built.stages.size - 1, filter.headroom)}
+    {plot.log_chart(found.log_curves, found.floor_db, found.deviation?.frequency)}
     </div>
     """
 }
@@ -164,7 +164,7 @@ pub fn stage_page(id: Str, filter: Filter, found: Analysis, position: Size) -> H
     <h2>Coefficients</h2>
     {coefficient_table(stage)}
     <h2>Response</h2>
-    {plot.response(found.linear_curves, position, filter.headroom)}
+    {plot.linear_chart(found.linear_curves, position, filter.headroom)}
     """
 }
 

@@ -136,7 +136,7 @@ test "a stage's page draws the response at its own output, and the overview the 
   filter = filter_of("±0.9j, 0.5±0.5j, -0.8", bits: 8)
   found = analysis.analyze(filter)
   charts =
-    [0, 1, 2].map(node => plot.response(found.linear_curves, node, filter.headroom).into_text())
+    [0, 1, 2].map(node => plot.linear_chart(found.linear_curves, node, filter.headroom).into_text())
   expect overview("id", filter, found).into_text().contains(charts[2])
   for position, chart in charts {
     expect stage_page("id", filter, found, position).into_text().contains(chart)
@@ -150,7 +150,7 @@ test "the overview's logarithmic chart has the design's own floor and worst freq
   expect found.floor_db.is_near(-15.0, 0.002) and found.log_curves.frequencies.has(worst)
   expect overview("id", filter, found)
     .into_text()
-    .contains(plot.log_response(found.log_curves, found.floor_db, worst).into_text())
+    .contains(plot.log_chart(found.log_curves, found.floor_db, worst).into_text())
 }
 
 test "a word length's row has its own numbers, and every reason why it doesn't pass" {
