@@ -3,13 +3,14 @@
 import markup
 import ./analysis { Analysis }
 import ./biquad { Biquad }
-import ./cascade { Cascade }
-import ./deviation { Deviation }
-import ./filter { Decibels, Filter }
+import ./filter { Filter }
 import ./fixed
 import ./neediest
 import ./plot
-import ./roots { Point }
+import ./report/formatting { decibels, decimals, line, lines, number, percent, point, zeros_of }
+import ./report/notices {
+  headroom_notice, margin_note, peak_note, stage_warnings, tolerance_notice,
+}
 import ./sensitivity { Pole }
 import ./word_lengths { Advice, Trial }
 
@@ -19,7 +20,7 @@ pub fn overview(id: Str, filter: Filter, found: Analysis) -> Html {
   var rows = List<Html>()
   for position, stage in built.stages {
     poles = sensitivity.poles_of(stage)
-    var remarks = warnings(filter, built, position)
+    var remarks = stage_warnings(filter, built, position)
     if weakest == position { remarks.push("Needs more bits first.") }
     rows.push("""
       <tr>
@@ -45,7 +46,7 @@ pub fn overview(id: Str, filter: Filter, found: Analysis) -> Html {
     <nav><a href="/designs/{id}/edit">Edit</a>
     <a href="/designs/{id}/word-lengths">Compare word lengths</a> {download}</nav>
     {tolerance_notice(filter, found.deviation)}
-    {verdict(filter, built)}
+    {headroom_notice(filter, built)}
     {peak_note}
     <p>Words of {filter.word_length} bits, with {filter.word_length - 2} after the binary point.
     The headroom is {filter.headroom} dB. Each stage has a gain of {number(built.stage_gain)}.</p>
@@ -70,82 +71,11 @@ pub fn overview(id: Str, filter: Filter, found: Analysis) -> Html {
     """
 }
 
-// Every page that gives a peak has this.
-const peak_note: Html =
-  "<p>Peaks are for steady tones. A step or other sudden change can go higher.</p>"
-
-const margin_note: Html = """
-  <p class="note">The margin at risk is about how far a pole's radius can move when each coefficient
-  is off by half a step, as a share of its distance from the unit circle.</p>
-  """
-
-fn tolerance_notice(filter: Filter, found: Deviation?) -> Html {
-  worst = found else return """
-    <p class="notice bad"><b>Not within tolerance.</b>
-    The rounded filter is unstable or silent, so it has no error to measure.</p>
-    """
-
-  details: Html = """
-    The error is {worst.error} dB, and is worst at the frequency {worst.frequency.without_exponent()}.
-    The tolerance is {filter.tolerance} dB.
-    """
-
-  if deviation.is_within(worst.error, filter.tolerance) {
-    "<p class='notice good'><b>Within tolerance.</b> {details}</p>"
-  } else {
-    "<p class='notice bad'><b>Not within tolerance.</b> {details}</p>"
-  }
-}
-
-fn verdict(filter: Filter, built: Cascade) -> Html {
-  choice = built.choice else return """
-    <p class="notice bad"><b>The rounded filter doesn't work.</b> Rounding to {filter.word_length}
-    bits leaves a stage unstable or silent, and no ordering can mend that.</p>
-    """
-
-  peak = Decibels.units(choice.peak)
-  if not choice.fits {
-    return """
-      <p class="notice bad"><b>No ordering fits the headroom.</b>
-      The lowest achievable peak is {peak} dB, in the order below.</p>
-      """
-  }
-
-  var notice: Html = """
-    <p class="notice good"><b>Every node is within the headroom.</b>
-    The highest peak is {peak} dB, in the order below.</p>
-    """
-
-  if built.stages.any(stage => not stage.saturated().is_empty()) {
-    notice.add(
-      "<p class='notice'>But a coefficient saturates, so the response may be far from the ideal one.</p>"
-    )
-  }
-
-  notice
-}
-
-fn warnings(filter: Filter, built: Cascade, position: Size) -> List<Text> {
-  stage = built.stages[position]
-  var found = List<Text>()
-  if not stage.is_stable() {
-    found.push("Unstable: a rounded pole isn't inside the unit circle.")
-  }
-
-  if stage.is_silent() { found.push("Silent: the numerator rounds to zero.") }
-  for name in stage.saturated() { found.push("{name} saturates.") }
-  if built.node_peak(position) is some(peak) and peak > filter.headroom {
-    found.push("Clips: {peak - filter.headroom} dB over the headroom.")
-  }
-
-  found
-}
-
 pub fn stage_page(id: Str, filter: Filter, found: Analysis, position: Size) -> Html {
   built = found.cascade
   stage = built.stages[position]
   var notices = List<Html>()
-  for warning in warnings(filter, built, position) {
+  for warning in stage_warnings(filter, built, position) {
     notices.push("<p class='notice bad'>{warning}</p>")
   }
 
@@ -286,35 +216,4 @@ fn advice_notice(advice: Advice) -> Html {
       "<p class='notice bad'><b>No word length passes.</b> {nearest}</p>"
     }
   }
-}
-
-fn zeros_of(stage: Biquad) -> List<Text> {
-  texts = stage.section.zeros.flat_map(root => root.points()).map(zero => point(zero))
-  if texts.is_empty() { ["None"] } else { texts }
-}
-
-fn decibels(amount: Decibels?) -> Text {
-  if amount is some(it) { "{it} dB" } else { "not computed" }
-}
-
-fn lines(texts: [Text]) -> Html { Html.join(texts.map(text => line(text))) }
-fn line(text: Str) -> Html { "<span class='line'>{text}</span>" }
-
-fn point(at: Point) -> Text {
-  if at.im == 0.0 { return decimals(at.re, 8) }
-  "{decimals(at.re, 8)} {if at.im < 0.0 { "-" } else { "+" }} {decimals(at.im.abs(), 8)}j"
-}
-
-// Adding zero turns -0 into 0.
-fn decimals(x: F64, places: u8) -> Text { (x + 0.0).to_fixed(places) }
-
-fn percent(share: F64) -> Text { "{number(100.0 * share)}%" }
-
-// Four significant digits.
-fn number(x: F64) -> Text {
-  if x == 0.0 { return "0" }
-  (digits, exponent) = x.decimal_digits() else panic("the number is finite")
-  extra = max("{digits.abs()}".size - 4, 0)
-  kept = digits.mul_div(1, 10.pow(extra), :half_even) else panic("a quotient fits")
-  "{F64.from_decimal(kept, exponent + extra)}"
 }
