@@ -6,7 +6,8 @@ import ./filter { Filter }
 import ./fixed { WordLength }
 import ./form { Fields }
 import ./main { with_server }
-import ./report { overview, stage_page }
+import ./report/overview
+import ./report/stage_page
 import ./roots { Root }
 import ./testing/client { saved }
 import ./testing/forms { loud, narrow }
@@ -87,7 +88,7 @@ test "a dip between two sharp resonances is drawn too" {
   zeros =
     "0.9106775390780699±0.413169131245959j,".repeat(2) + "0.9067849429540172±0.4215797092703003j"
   filter = filter_of(poles, zeros, gain: 0.5, bits: 12)
-  page = overview("id", filter, analysis.analyze(filter))
+  page = overview.html("id", filter, analysis.analyze(filter))
   ideal = drawn_chart(page.text(), "Magnitude response").curves[0]
   expect ideal.any(((x, level)) => x.is_near(129.4, 0.3) and level.is_near(15.26, 1.0))
 }
@@ -184,12 +185,12 @@ test "every curve goes to within 1 dB of each of its dips, or to the chart's bot
   found = analysis.analyze(filter)
   stages = found.cascade.stages
   for at in 0..stages.size {
-    page = stage_page("id", filter, found, at)
+    page = stage_page.html("id", filter, found, at)
     expect_dips(page, "Magnitude response", stages[..at + 1], it => some(50.0 + 1120.0 * it))
   }
 
   expect_dips(
-    overview("id", filter, found),
+    overview.html("id", filter, found),
     "Response on a logarithmic frequency axis",
     stages,
     it => {

@@ -1,5 +1,5 @@
 // A subject's tests are in one file, which is beside its module, or is one of dates.tests,
-// reuse.tests and revisions.tests. What they share is in testing/.
+// reuse.tests, revisions.tests and report/pages.tests. What they share is in testing/.
 import server/scenarios { anonymous }
 import ./testing/client { saved }
 import ./testing/forms { lowpass }

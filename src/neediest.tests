@@ -4,7 +4,8 @@ import ./analysis
 import ./fixed { WordLength }
 import ./form { Fields }
 import ./main { with_server }
-import ./report { overview, stage_page }
+import ./report/overview
+import ./report/stage_page
 import ./roots
 import ./testing/client { download, saved }
 import ./testing/forms { loud, lowpass, tone }
@@ -150,13 +151,13 @@ test "the stage that's marked is the one that the pages' own numbers point to" (
   }
 
   found = analysis.analyze(filter)
-  rows = table_rows(overview("id", filter, found))[1..]
+  rows = table_rows(overview.html("id", filter, found))[1..]
   var left = List.filled_by(rows.size, at => at)
   if rows.any(row => row.contains("Unstable:") or row.contains("Silent:")) {
     left.retain(at => rows[at].contains("Unstable:") or rows[at].contains("Silent:"))
   } else {
     left.retain(at => {
-      coefficients = table_rows(stage_page("id", filter, found, at)).last_items(5)
+      coefficients = table_rows(stage_page.html("id", filter, found, at)).last_items(5)
       coefficients.any(row => numbers_in(row, 4) != [0.0])
     })
 

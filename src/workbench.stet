@@ -7,7 +7,9 @@ import server/verbs { Verbs }
 import ./analysis
 import ./firmware
 import ./layout
-import ./report
+import ./report/overview
+import ./report/stage_page
+import ./report/word_length_page
 import ./state
 import ./word_lengths
 
@@ -30,7 +32,7 @@ fn show_design(_: Anyone, request: Request, id: Str) -> Response {
   layout.respond(
     200,
     design.name,
-    report.overview(id, design.filter, analysis.of(request, design.filter)),
+    overview.html(id, design.filter, analysis.of(request, design.filter)),
   )
 }
 
@@ -40,7 +42,7 @@ fn show_stage(_: Anyone, request: Request, id: Str, number: Int) -> Response {
   count = found.cascade.stages.size
   if not (1 <= number <= count) { fail error.not_found() }
   title = "{design.name}: stage {number} of {count}"
-  layout.respond(200, title, report.stage_page(id, design.filter, found, number - 1))
+  layout.respond(200, title, stage_page.html(id, design.filter, found, number - 1))
 }
 
 fn show_word_lengths(_: Anyone, request: Request, id: Str) -> Response {
@@ -49,7 +51,7 @@ fn show_word_lengths(_: Anyone, request: Request, id: Str) -> Response {
   layout.respond(
     200,
     "{design.name}: word lengths",
-    report.word_length_page(id, design.filter, trials),
+    word_length_page.html(id, design.filter, trials),
   )
 }
 
