@@ -1,5 +1,6 @@
 // Bounds on a stage's gain over a whole span of frequencies, so that no feature can hide between
-// two samples.
+// two samples. The error's search needs that, so it uses a `Shape`. For the gain at one frequency,
+// as the peaks and the charts need, use a `response.Transfer`.
 //
 // A frequency f is held as u = tan²(pi f). The squared size of c0 + c1/z + c2/z² is then
 //
@@ -83,12 +84,13 @@ pub fn Band.minus(self, other: Band) -> Band {
 pub fn Band.highest(self) -> F64 { @high + @tilt.abs() }
 pub fn Band.lowest(self) -> F64 { @low - @tilt.abs() }
 
-// c0 + c1/z + c2/z², held as c0 + c1 + c2, c0 - c1 + c2 and c0 - c2.
-data Quadratic { at_dc: Precise, at_nyquist: Precise, skew: F64 }
+// c0 + c1/z + c2/z², held as c0 + c1 + c2, c0 - c1 + c2 and c0 - c2. The `Quadratic` in
+// response.stet has one float for each, which is too coarse to bound a narrow notch.
+data PreciseQuadratic { at_dc: Precise, at_nyquist: Precise, skew: F64 }
 
 const db_per_ln = 10.0 / 10.0.ln()
 
-fn Quadratic.band(self, span: Span) -> Band {
+fn PreciseQuadratic.band(self, span: Span) -> Band {
   (near, far) = if span.is_mirrored { (@at_nyquist, @at_dc) } else { (@at_dc, @at_nyquist) }
   u = span.center
   weight = 4.0 * @skew * @skew
@@ -124,40 +126,44 @@ fn Quadratic.band(self, span: Span) -> Band {
   }
 }
 
-fn with_roots(pair: [Root]) -> Quadratic {
+fn PreciseQuadratic.of_roots(pair: [Root]) -> PreciseQuadratic {
   // A missing root counts as one at the origin.
   origin = Point { re: 0.0, im: 0.0 }
   points = pair.flat_map(root => root.points()) + [origin, origin]
   (a, b) = (points[0], points[1])
   terms = [1.0, a.re, b.re, a.re, a.im]
-  Quadratic {
+  PreciseQuadratic {
     at_dc: sum_of_products(terms, [1.0, -1.0, -1.0, b.re, -b.im]),
     at_nyquist: sum_of_products(terms, [1.0, 1.0, 1.0, b.re, -b.im]),
     skew: sum_of_products(terms, [1.0, 0.0, 0.0, -b.re, b.im]).value,
   }
 }
 
-fn with_words(c0: Int, c1: Int, c2: Int) -> Quadratic {
-  Quadratic {
+fn PreciseQuadratic.of_words(c0: Int, c1: Int, c2: Int) -> PreciseQuadratic {
+  PreciseQuadratic {
     at_dc: Precise { value: F64(c0 + c1 + c2) },
     at_nyquist: Precise { value: F64(c0 - c1 + c2) },
     skew: F64(c0 - c2),
   }
 }
 
-// One stage's gain at every frequency.
-pub type Shape { numerator: Quadratic, denominator: Quadratic, gain_db: F64 }
+// One stage's gain, in a form that can be bounded over a span.
+pub type Shape { numerator: PreciseQuadratic, denominator: PreciseQuadratic, gain_db: F64 }
 
-pub fn ideal(section: Section, gain_db: F64) -> Shape {
-  Shape { numerator: with_roots(section.zeros), denominator: with_roots(section.poles), gain_db }
+pub fn Shape.ideal(section: Section, gain_db: F64) -> Shape {
+  Shape {
+    numerator: PreciseQuadratic.of_roots(section.zeros),
+    denominator: PreciseQuadratic.of_roots(section.poles),
+    gain_db,
+  }
 }
 
-pub fn rounded(stage: Biquad) -> Shape {
+pub fn Shape.rounded(stage: Biquad) -> Shape {
   require stage.works()
 
   Shape {
-    numerator: with_words(stage.b0.word, stage.b1.word, stage.b2.word),
-    denominator: with_words(fixed.one(stage.bits), stage.a1.word, stage.a2.word),
+    numerator: PreciseQuadratic.of_words(stage.b0.word, stage.b1.word, stage.b2.word),
+    denominator: PreciseQuadratic.of_words(fixed.one(stage.bits), stage.a1.word, stage.a2.word),
     gain_db: 0.0,
   }
 }

@@ -1,5 +1,5 @@
 import random
-import ./response
+import ./response { Transfer }
 import ./testing/samples { section_of }
 
 test "the band at one frequency is the gain there" {
@@ -12,8 +12,8 @@ test "the band at one frequency is the gain there" {
     span = Span.at(frequency)
     expect span.frequency().is_near(frequency, 1e-15)
     for (band, level) in [
-      (ideal(exact, -7.0).band(span), response.ideal(exact, -7.0).level(frequency)),
-      (rounded(stage).band(span), response.rounded(stage).level(frequency)),
+      (Shape.ideal(exact, -7.0).band(span), Transfer.ideal(exact, -7.0).level(frequency)),
+      (Shape.rounded(stage).band(span), Transfer.rounded(stage).level(frequency)),
     ] {
       expect band.low.is_near(level, 1e-9) and band.high.is_near(level, 1e-9)
     }
@@ -40,7 +40,7 @@ fn random_pair(edit rng: random.Rng, side: F64) -> List<Root> {
 test "a span's band holds all through it, down to the narrowest beside a root" (seed: u64) {
   var rng = random.new(seed)
   zeros = random_pair(edit rng, F64(rng.below(3) - 1))
-  shape = ideal(Section { poles: random_pair(edit rng, -1.0), zeros }, 0.0)
+  shape = Shape.ideal(Section { poles: random_pair(edit rng, -1.0), zeros }, 0.0)
   for whole in Span.all() {
     var span = whole
     loop {
@@ -86,8 +86,8 @@ test "a span's halves meet exactly, and end where it does" (seed: u64) {
 }
 
 test "a zero on the unit circle has no lower bound, and a pole beside it a finite upper one" {
-  band = ideal(section_of("±0.9999999999999999j", "1, -1"), 0.0).band(Span.all()[0])
+  band = Shape.ideal(section_of("±0.9999999999999999j", "1, -1"), 0.0).band(Span.all()[0])
   expect band.lowest() == -F64.infinity()
-  sharp = ideal(section_of("±0.9999999999999999j", ""), 0.0).band(Span.at(0.25))
+  sharp = Shape.ideal(section_of("±0.9999999999999999j", ""), 0.0).band(Span.at(0.25))
   expect 300.0 < sharp.low <= sharp.high < 320.0
 }

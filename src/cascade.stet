@@ -123,9 +123,9 @@ fn unordered(filter: Filter) -> Cascade {
 
 pub fn rounded_transfers(stages: [Biquad]) -> List<Transfer> {
   claim result.size == stages.size
-  claim every at, it in result { identical(it, response.rounded(stages[at])) }
+  claim every at, it in result { identical(it, Transfer.rounded(stages[at])) }
 
-  stages.map(stage => response.rounded(stage))
+  stages.map(stage => Transfer.rounded(stage))
 }
 
 // Restates the search's answer in terms of the stages, in place of a table of peaks.
@@ -160,7 +160,7 @@ fn best_choice(stages: [Transfer], headroom: Headroom) -> Choice {
 fn gain_of_each(filter: Filter, sections: [Section]) -> F64 {
   count = F64(sections.size)
   if filter.gain is some(gain) { return gain.abs().pow(1.0 / count) }
-  peak_db = response.peak(sections.map(section => response.ideal(section, 0.0)))
+  peak_db = response.peak(sections.map(section => Transfer.ideal(section, 0.0)))
   10.0.pow(-peak_db / 20.0 / count)
 }
 

@@ -51,7 +51,7 @@ pub fn for_log_axis(built: Cascade, worst: F64?) -> Curves {
 // Samples every node on the grid and at its own features, from the lowest frequency up.
 fn sampled(built: Cascade, grid: [F64], lowest: F64) -> Curves {
   gain_db = 20.0 * built.stage_gain.log10()
-  ideal = built.stages.map(stage => response.ideal(stage.section, gain_db))
+  ideal = built.stages.map(stage => Transfer.ideal(stage.section, gain_db))
   rounded = if built.works() { some(cascade.rounded_transfers(built.stages)) } else { none }
 
   var frequencies = with_features(grid, ideal)

@@ -39,7 +39,7 @@ pub fn of_filter(built: Cascade, floor_db: F64) -> Deviation? {
   claim (result is not none) == built.is_working()
 
   if not built.works() { return none }
-  rounded = built.stages.map(stage => some(bounds.rounded(stage)))
+  rounded = built.stages.map(stage => some(Shape.rounded(stage)))
   comparison = Comparison { ideal: ideal_shapes(built), rounded, floor_db }
   worst = search(span => comparison.error_in(span))
   Deviation { error: reported(worst), frequency: comparison.pinpoint(worst.span.frequency()) }
@@ -52,14 +52,14 @@ pub fn of_stage(built: Cascade, position: Size, floor_db: F64) -> Decibels? {
   stage = built.stages[position]
   if not stage.works() { return none }
   var rounded = List<Shape?>.filled(built.stages.size, none)
-  rounded[position] = bounds.rounded(stage)
+  rounded[position] = Shape.rounded(stage)
   comparison = Comparison { ideal: ideal_shapes(built), rounded, floor_db }
   reported(search(span => comparison.error_in(span)))
 }
 
 fn ideal_shapes(built: Cascade) -> List<Shape> {
   gain_db = 20.0 * built.stage_gain.log10()
-  built.stages.map(stage => bounds.ideal(stage.section, gain_db))
+  built.stages.map(stage => Shape.ideal(stage.section, gain_db))
 }
 
 fn reported(worst: Estimate) -> Decibels {

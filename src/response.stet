@@ -1,5 +1,9 @@
 // Magnitude responses and their peaks. A frequency is a share of the sample rate, from 0 to 0.5.
 //
+// Use a `Transfer` for a stage's gain at one frequency, as the peaks and the charts do. The error
+// is a difference of two gains, which the argument below doesn't cover. So its search uses a
+// `bounds.Shape`, which bounds a gain over a whole span of frequencies, in more precise arithmetic.
+//
 // An even grid would step over a sharp resonance, so peaks are sampled at even steps of the phase
 // of the stages' denominators, which turns fastest where the poles are close. By Bernstein's
 // inequality for rational functions (Borwein and Erdélyi), a magnitude is at least cos(d) of its
@@ -19,7 +23,8 @@ const peak_step = pi / 128.0
 const sampling_error_db = 0.0007
 
 // c0 + c1/z + c2/z², held as c0 + c1 + c2, c0 - c1 + c2 and c0 - c2. This form stays accurate
-// beside a root that's close to 1 or -1, where the terms of the usual one cancel.
+// beside a root that's close to 1 or -1, where the terms of the usual one cancel. Plain floats are
+// enough for a sample, though a bound needs the `PreciseQuadratic` in bounds.stet.
 data Quadratic { at_dc: F64, at_nyquist: F64, skew: F64 }
 
 // Its value on the unit circle, times z.
@@ -50,7 +55,7 @@ fn Quadratic.with_roots_inside(self) -> Quadratic {
   }
 }
 
-fn with_roots(pair: [Root]) -> Quadratic {
+fn Quadratic.of_roots(pair: [Root]) -> Quadratic {
   var at_dc = 1.0, at_nyquist = 1.0, product = 1.0
   for root in pair {
     match root {
@@ -71,25 +76,29 @@ fn with_roots(pair: [Root]) -> Quadratic {
   Quadratic { at_dc, at_nyquist, skew: if is_second_order { 1.0 - product } else { 1.0 } }
 }
 
-fn with_words(c0: Int, c1: Int, c2: Int) -> Quadratic {
+fn Quadratic.of_words(c0: Int, c1: Int, c2: Int) -> Quadratic {
   Quadratic { at_dc: F64(c0 + c1 + c2), at_nyquist: F64(c0 - c1 + c2), skew: F64(c0 - c2) }
 }
 
-// The transfer function of one stable stage.
+// The transfer function of one stable stage, which can be sampled at any frequency.
 pub type Transfer { numerator: Quadratic, denominator: Quadratic, gain_db: F64 }
 
-pub fn ideal(section: Section, gain_db: F64) -> Transfer {
+pub fn Transfer.ideal(section: Section, gain_db: F64) -> Transfer {
   require section.poles.all(pole => pole.radius() < 1.0)
 
-  Transfer { numerator: with_roots(section.zeros), denominator: with_roots(section.poles), gain_db }
+  Transfer {
+    numerator: Quadratic.of_roots(section.zeros),
+    denominator: Quadratic.of_roots(section.poles),
+    gain_db,
+  }
 }
 
-pub fn rounded(stage: Biquad) -> Transfer {
+pub fn Transfer.rounded(stage: Biquad) -> Transfer {
   require stage.is_stable()
 
   Transfer {
-    numerator: with_words(stage.b0.word, stage.b1.word, stage.b2.word),
-    denominator: with_words(fixed.one(stage.bits), stage.a1.word, stage.a2.word),
+    numerator: Quadratic.of_words(stage.b0.word, stage.b1.word, stage.b2.word),
+    denominator: Quadratic.of_words(fixed.one(stage.bits), stage.a1.word, stage.a2.word),
     gain_db: 0.0,
   }
 }

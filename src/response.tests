@@ -30,8 +30,8 @@ test "ideal and rounded levels agree with the textbook formula" {
   stage = Biquad(exact, 0.5, 16)
   for frequency in [0.0, 0.01, 0.2, 0.37, 0.5] {
     expected = plain_level(stage, frequency)
-    expect rounded(stage).level(frequency).is_near(expected, 1e-9)
-    expect ideal(exact, 20.0 * 0.5.log10()).level(frequency).is_near(expected, 1e-9)
+    expect Transfer.rounded(stage).level(frequency).is_near(expected, 1e-9)
+    expect Transfer.ideal(exact, 20.0 * 0.5.log10()).level(frequency).is_near(expected, 1e-9)
   }
 }
 
@@ -43,7 +43,7 @@ test "a resonance is found however sharp it is" {
   a1 = fixed.value_of(stage.a1.word, 32)
   a2 = fixed.value_of(stage.a2.word, 32)
   exact = -20.0 * ((1.0 - a2) * (1.0 - a1 * a1 / (4.0 * a2)).sqrt()).log10()
-  expect is_just_above(peaks_of_sets([rounded(stage)])[1], exact)
+  expect is_just_above(peaks_of_sets([Transfer.rounded(stage)])[1], exact)
 }
 
 test "the sharpest poles that 32 bits can hold are found at either end" {
@@ -52,13 +52,13 @@ test "the sharpest poles that 32 bits can hold are found at either end" {
   stage.a2.word = 1_073_741_823
 
   // The peak is 1 / ((1 - a2) sin(angle)), and sin(angle) is 2^-15.
-  expect is_just_above(peaks_of_sets([rounded(stage)])[1], 45.0 * 20.0 * 2.0.log10())
+  expect is_just_above(peaks_of_sets([Transfer.rounded(stage)])[1], 45.0 * 20.0 * 2.0.log10())
 }
 
 test "an ideal pole may be as close to the unit circle as a float can be" {
   poles =
     each("0.9999999999999999, 0.9999999999999999", "-0.9999999999999999", "±0.9999999999999999j")
-  expect 300.0 < peak([ideal(section_of(poles, ""), 0.0)]) < 650.0
+  expect 300.0 < peak([Transfer.ideal(section_of(poles, ""), 0.0)]) < 650.0
 }
 
 fn random_root(edit rng: random.Rng, largest: F64) -> Root {
@@ -75,7 +75,7 @@ test "every set's peak is just above what a dense even grid finds" {
   })
 
   levels = List.filled_by(10_001, i => stages.map(stage => plain_level(stage, F64(i) / 20_000.0)))
-  peaks = peaks_of_sets(stages.map(stage => rounded(stage)))
+  peaks = peaks_of_sets(stages.map(stage => Transfer.rounded(stage)))
   for set in 1..8 {
     members = [0, 1, 2].filter(index => ((set >> index) & 1) == 1)
     highest =
@@ -105,7 +105,7 @@ test "the samples cover every frequency, in small steps of all the stages' phase
     Biquad(Section { poles: [random_root(edit rng, 0.999)], zeros: [] }, 1.0, 24)
   })
 
-  samples = frequencies(stages.map(stage => rounded(stage)), peak_step)
+  samples = frequencies(stages.map(stage => Transfer.rounded(stage)), peak_step)
   expect samples.first() == 0.0 and samples.last() == 0.5
   phases = samples.map(at => math.sum(stages.map(stage => plain_phase(stage, at))))
   for i in 1..phases.size { expect 0.0 < phases[i] - phases[i - 1] <= peak_step + 1e-8 }
