@@ -1,5 +1,6 @@
 // The form in which a design is entered.
 import error
+import format
 import markup
 import multipart
 import url
@@ -12,7 +13,8 @@ import ./fixed { WordLength, max_bits, min_bits }
 import ./roots { Root }
 import ./state { Design, Name }
 
-// Every field is text, so that a refused form can be shown again as it was typed.
+// Every field is text, so that a refused form can be shown again as it was typed. Each needs an
+// input of the same name in `Fields.html`.
 pub data Fields is http.Form {
   name: Text = "",
   poles: Text = "",
@@ -25,9 +27,7 @@ pub data Fields is http.Form {
   revision: Int? = none,  // of the design that the form was filled from
 }
 
-const field_names: List<Text> = [
-  "name", "poles", "zeros", "word_length", "headroom", "gain", "tolerance", "depth", "revision",
-]
+const field_names = format.names_of<Fields, http.InForm>()
 
 // Fails with 400 if the post has a field that the form doesn't, which `posted` would just drop.
 pub fn read(request: Request, body: Body, posted: Later<Fields>) -> Fields {
@@ -60,13 +60,15 @@ pub fn Fields.of(design: Design) -> Fields {
     poles: roots.format(filter.poles),
     zeros: roots.format(filter.zeros),
     word_length: "{filter.word_length}",
-    headroom: filter.headroom.text().without_trailing_zeros(),
+    headroom: as_typed(filter.headroom),
     gain: if filter.gain is some(gain) { "{gain}" } else { "" },
-    tolerance: filter.tolerance.text().without_trailing_zeros(),
-    depth: filter.depth.text().without_trailing_zeros(),
+    tolerance: as_typed(filter.tolerance),
+    depth: as_typed(filter.depth),
     revision: design.revision,
   }
 }
+
+fn as_typed(amount: Decibels) -> Text { amount.text().without_trailing_zeros() }
 
 pub fn Fields.design(self) -> Design {
   name = Name.of(@name.trim()) else fail Refusal { message: "The name needs 1 to 100 characters." }
@@ -149,8 +151,8 @@ pub fn Fields.html(self, action: Href, refusal: Refusal? = none) -> Html {
     warned. The depth is how far under the ideal filter's peak you care: a gain that's lower than
     that counts as being at that level.</p>
     <div class="row">
-    <label>Tolerance, in dB (blank for 0.5) <input name="tolerance" value="{@tolerance}"></label>
-    <label>Depth, in dB (blank for 20) <input name="depth" value="{@depth}"></label>
+    <label>Tolerance, in dB (blank for {as_typed(default_tolerance)}) <input name="tolerance" value="{@tolerance}"></label>
+    <label>Depth, in dB (blank for {as_typed(default_depth)}) <input name="depth" value="{@depth}"></label>
     </div>
     <button>Save</button>
     </form>

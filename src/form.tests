@@ -60,6 +60,12 @@ test "a blank tolerance is 0.5 dB, and a blank depth 20" {
   expect filter.tolerance == 0.5 and filter.depth == 20
 }
 
+test "the labels say what a blank tolerance and a blank depth are" {
+  page = Fields.blank().html("/designs").into_text()
+  expect page.contains("Tolerance, in dB (blank for 0.5)")
+    and page.contains("Depth, in dB (blank for 20)")
+}
+
 test "the tolerance and the depth are written as the headroom is" {
   typed = each(" 3.25 ", "+3", "3.", "3.0000", "3.0001", "3e0", "3,5", "3 dB", "nan")
   as_headroom = refusal_of(Fields { ..valid(), headroom: typed })
@@ -139,6 +145,13 @@ test "a name may have 100 characters but not 101, and the poles can't be sent tw
     expect submit("/designs", Fields { ..tone, name: "é".repeat(101) }).status() == 400
     expect anonymous().post("/designs", "{encoded(tone)}&poles=0.5", :form).status() == 400
     expect edit_links(anonymous().get("/")) == ["{path}/edit"]
+  })
+}
+
+test "the form has an input for each field that a post may have" with scenarios {
+  with_server(() => {
+    inputs = pairs_on(anonymous().get("/designs/new")).map(((name, _)) => name)
+    expect inputs.sorted() == field_names.map(name => "{name}").sorted()
   })
 }
 
