@@ -1,10 +1,12 @@
 // The fixed-point format of a coefficient. A word has two integer bits, counting the sign, so it
 // covers -2 up to one step under 2. It's held as a count of steps.
 
-pub const min_bits = 2
-pub const max_bits = 32
+pub type WordLength = Int where 2 <= it <= 32
 
-pub type WordLength = Int where min_bits <= it <= max_bits
+// The type doesn't use these, since it's saved, and rewording it would give the data a new version.
+pub const min_bits: WordLength = 2
+pub const max_bits: WordLength = 32
+claim every bits: WordLength { min_bits <= bits <= max_bits }
 
 // The word that stands for 1.
 pub fn one(bits: WordLength) -> Int { 1 << (bits - 2) }
