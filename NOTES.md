@@ -34,7 +34,6 @@
 
 ### Stages and their peaks
 - The filter is gain × Π(1 − zero/z) / Π(1 − pole/z), so having fewer zeros than poles adds no delay. A stage may have one pole or zero, or none.
-- Without a gain, the ideal filter is scaled to peak at 0 dB.
 - The nodes are the outputs of the stages, as in direct form I, and the last stage's output is one of them.
 - Real roots are made into pairs with their neighbors along the real axis, from the left, before zeros meet poles, even where another pairing would be stable or peak lower.
 - Distances are compared as floats, with no tolerance, so 0.3 is nearer to 0.1 than to 0.5. The loser of a tie may end up at a farther pole. A tie between equally even matches goes to whichever is found first, which can cost headroom: with the poles `0.5±0.5j, -0.5±0.5j`, the zeros `±0.75j, -1, -1` peak at 3.418 dB, while their mirror image `±0.75j, 1, 1` peaks at 0 dB.

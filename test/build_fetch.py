@@ -1,17 +1,14 @@
 #!/usr/bin/env python3
 """Runs README.md's fetch against the built server, as a firmware build would."""
-import os, resource, shutil, signal, socket, subprocess, sys, time
+import os, resource, signal, socket, subprocess, time
 from pathlib import Path
 
-from harness import PORT, connect, post, running_server
+from harness import PORT, connect, post, readme_blocks, running_server, skip_without_curl
 
 FILE = Path("coefficients.csv")
-README = Path(__file__).parent.parent / "README.md"
-[FETCH] = [block for block in README.read_text().split("\n\n") if block.startswith("    ") and " -z " in block]
+[FETCH] = [block for block in readme_blocks() if block.startswith("    ") and " -z " in block]
 
-if not shutil.which("curl"):
-    Path(os.environ["SKIP_FILE"]).write_text("curl isn't installed")
-    sys.exit()
+skip_without_curl()
 
 
 def save(path, pole, revision="", bits=16):

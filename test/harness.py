@@ -1,11 +1,23 @@
 """What the scripts share. It has no #! line, so `stet test` doesn't run it as one of them."""
-import contextlib, csv, http.client, io, os, subprocess
+import contextlib, csv, http.client, io, os, shutil, subprocess, sys
+from pathlib import Path
 from urllib.request import ProxyHandler, build_opener
 
 URL = os.environ["URL"]
 PORT = int(os.environ["PORT"])
 
 fetch = build_opener(ProxyHandler({})).open
+
+
+def readme_blocks():
+    """Returns README.md's paragraphs. Commands are indented, and what they print is fenced."""
+    return (Path(__file__).parent.parent / "README.md").read_text().split("\n\n")
+
+
+def skip_without_curl():
+    if not shutil.which("curl"):
+        Path(os.environ["SKIP_FILE"]).write_text("curl isn't installed")
+        sys.exit()
 
 
 @contextlib.contextmanager
